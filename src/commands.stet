@@ -1,0 +1,60 @@
+// What a ranger can ask for, and the replies. README.md describes them.
+import error
+import server/rules
+import ./question
+import ./questionnaire { Questions, Version, max_questions }
+import ./state { PublishRefusal, database }
+
+// Why a command wasn't carried out, in words for the ranger.
+pub data Refusal { message: Text }
+
+pub type Command = publish(version: Version, questions: Questions) | versions
+
+// Returns none if the first word doesn't name a command.
+pub fn parse(words: [Str]) -> Command? fails Refusal {
+  match words {
+    ["publish", version, _, ..] => :publish(parse_version(version), parse_questions(words[2..]))
+    ["publish", ..] => fail Refusal { message: "write publish VERSION QUESTION..." }
+    ["versions"] => :versions
+    else => none
+  }
+}
+
+fn parse_version(word: Str) -> Version fails Refusal {
+  questionnaire.parse_version(word)
+    else fail Refusal { message: "a version is a number from 0 to {Version.max_value()}" }
+}
+
+fn parse_questions(words: [Str]) -> Questions fails Refusal {
+  questions = words.map(word => question.parse(word) else fail Refusal {
+    message: "a question is trail:NAME or page:NAME, with 1 to {question.max_name_size} of a-z, 0-9 and -",
+  })
+
+  Questions.of(questions)
+    else fail Refusal { message: "a version has at most {max_questions} questions, and none twice" }
+}
+
+// Returns the lines of the reply.
+pub fn run(command: Command) -> List<Text> fails Refusal {
+  match command {
+    :publish(version, questions) => {
+      publish(version, questions)
+      []
+    }
+    :versions => database.state().versions.all().map(row => {
+      "{row.key()} {row.value().questions.map(asked => asked.word()).join(" ")}"
+    })
+  }
+}
+
+fn publish(version: Version, questions: Questions) fails Refusal {
+  database.change(rules.no_caller(), (state, _) => state.publish(version, questions)) catch e {
+    match e {
+      PublishRefusal(refusal) => fail Refusal { message: refusal.message }
+      error.Error(failure) => {
+        Log.line("can't publish version {version}: {failure}")
+        fail Refusal { message: "it may not have been saved, so publish it again" }
+      }
+    }
+  }
+}
