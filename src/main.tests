@@ -3,16 +3,36 @@ import server/scenarios { power_loss, set_disk_fault, start, write_bytes }
 
 with scenarios
 
+const token = "0123456789abcdef0123456789abcdef"
+
 fn with_server(scenario: fn()) {
-  scenarios.run(main, settings: ["--rangers", "127.0.0.1:8090"], scenario)
+  scenarios.run(
+    main,
+    settings: ["RANGER_TOKENS=ann:{token}", "--rangers", "127.0.0.1:8090"],
+    scenario,
+  )
 }
 
-// Sends a ranger's command on a new connection, and returns the reply without its last newline.
-fn ask(command: Str) -> Text {
+// Sends lines on a new connection, and returns the reply without its last newline.
+fn converse(lines: Str) -> Text {
   connection = "ranger-{Random.below(1 << 60)}"
-  reply = write_bytes(connection, "{command}\n", 10s).bytes().utf8_lossy()
+  reply = write_bytes(connection, "{lines}\n", 10s).bytes().utf8_lossy()
   scenarios.close(connection)
   reply.trim_end()
+}
+
+// Signs in as a ranger, and returns the reply to a command.
+fn ask(command: Str) -> Text { converse("login {token}\n{command}").trim_prefix("ok 0\n") }
+
+// ## Signing in
+
+test "nothing is read or published without a ranger's token" {
+  with_server(() => {
+    expect converse("versions") == "error begin with login TOKEN"
+    expect converse("login\npublish 1 trail:rim") == "error begin with login TOKEN"
+    expect converse("login {token}0\npublish 1 trail:rim") == "error wrong token"
+    expect converse("login {token}\r\n\r\nversions\r") == "ok 0\nok 0"
+  })
 }
 
 // ## Questionnaires

@@ -1,10 +1,14 @@
 // Handles a ranger's TCP connection. Each line is a command, and the reply is "ok N" followed by N
 // lines, or else "error" and the reason.
 import net
+import server/auth_throttle
+import server/config
 import server/listener
 import ./commands
 import ./question { max_name_size }
 import ./questionnaire { max_questions }
+
+const max_login_size = 1_024
 
 // This has room for the longest `publish`.
 const max_line_size = 64 + max_questions * (max_name_size + 8)
@@ -15,7 +19,10 @@ pub const options: listener.Options = listener.Options {
   shutdown_timeout: 4s,
 }
 
-pub fn handle_connection(edit connection: listener.Connection) {
+pub fn handle_connection(edit connection: listener.Connection, tokens: config.Tokens) {
+  claim before respond(_) { sign_in(_, _) returned true }
+
+  if not sign_in(edit connection, tokens) { return }
   loop {
     connection.mark_idle()
     line = connection.read_line(max_line_size).utf8_lossy()
@@ -25,6 +32,24 @@ pub fn handle_connection(edit connection: listener.Connection) {
     reply = respond(line) else return connection.send("error unknown command\n")
     connection.send(reply)
   }
+}
+
+// Reads the first line, and returns whether it's "login" and a ranger's token.
+fn sign_in(edit connection: listener.Connection, tokens: config.Tokens) -> Bool {
+  line = connection.read_line(max_login_size).utf8_lossy()
+  ["login", token] = line.words().list()[..] else {
+    connection.send("error begin with login TOKEN\n")
+    return false
+  }
+
+  outcome = auth_throttle.verify_token_text(connection.socket, token, tokens)
+  connection.send(match outcome {
+    :valid(_) => "ok 0\n"
+    :invalid => "error wrong token\n"
+    :try_later => "error too many wrong tokens, so try later\n"
+  })
+
+  outcome is :valid(_)
 }
 
 // Returns none if the line isn't a command.
