@@ -1,6 +1,7 @@
-// The questions that one version of the guide asks.
+// The questions that one version of the guide asks, and the tallies of their answers.
 import server/store
 import ./question { Question }
+import ./tally { Flip, Tally }
 
 pub const max_questions = 500  // A report then fits in a datagram that no network has to split.
 
@@ -11,10 +12,49 @@ pub type Questions = List<Question> where 1 <= it.size <= max_questions and has_
 
 fn has_no_repeats(questions: [Question]) -> Bool { Set.of(questions).size == questions.size }
 
-pub type Questionnaire { pub readonly questions: Questions }
+pub type Questionnaire {
+  pub readonly questions: Questions,
+  pub readonly tallies: Map<Flip, Tally> = Map(),
+}
+  // No tally has a count for a question that wasn't asked.
+  claim every _, counts in @tallies { counts.yeses.size == @questions.size }
 
-pub Questionnaire is store.Row
+pub Questionnaire is store.Row, Equal
 
 pub fn Questionnaire.new(take questions: Questions) -> Questionnaire { Questionnaire { questions } }
+
+pub fn Questionnaire.has_reports(self) -> Bool { not @tallies.is_empty() }
+
+// Whether this is `before` with one more report, in the tally for `flip` and in no other.
+pub spec fn Questionnaire.is_one_report_after(
+  self,
+  before: Questionnaire,
+  flip: Flip,
+  answers: [Bool],
+) -> Bool {
+  @questions == before.questions
+    and @tallies.get(flip) is some(counts)
+    and match before.tallies.get(flip) {
+      some(earlier) => counts.is_one_report_after(earlier, answers)
+      none => counts.is_just(answers)
+    }
+    and every other: Flip {
+      other == flip or @tallies.get(other) == before.tallies.get(other)
+    }
+}
+
+pub fn Questionnaire.count(edit self, flip: Flip, answers: [Bool]) {
+  require answers.size == @questions.size
+
+  claim @is_one_report_after(old self, flip, answers)
+
+  @tallies.get_or_insert_by(flip, () => Tally(answers.size)).add(answers)
+}
+
+// Returns whether counting more reports could have turned `before` into this.
+pub fn Questionnaire.follows(self, before: Questionnaire) -> Bool {
+  @questions == before.questions
+    and before.tallies.all((flip, earlier) => @tallies.get(flip)?.follows(earlier) else false)
+}
 
 pub fn parse_version(word: Str) -> Version? { Version.of(try word.parse_digits(10)) }

@@ -3,6 +3,7 @@ import server/saved_state
 import server/store
 import ./question { Question }
 import ./questionnaire { Questionnaire, Questions, Version }
+import ./tally { Flip }
 
 const max_versions = 200
 const max_different_questions = 2_000
@@ -16,16 +17,36 @@ pub State is store.Tables
 pub const database = saved_state.Database<State>.new()
 
 pub State is saved_state.Stored {
-  fn rules(_before: State, _after: State, edit _tx: saved_state.Tx) {}
+  fn rules(before: State, after: State, edit tx: saved_state.Tx) {
+    only_counts = after.versions.all_changes(before.versions, (_, earlier, later) => {
+      was = earlier else return true
+      not was.has_reports() or (later is some(now) and now.follows(was))
+    })
+
+    tx.guard_rule("a version with reports keeps its questions and its counts", only_counts)
+  }
 }
 
 pub table PublishRefusal | message: Str {
+  has_reports            | "that version has reports, so its questions can't change"
   too_many_versions      | "there's no room for another version"
   too_many_questions     | "there's no room for so many different questions"
 }
 
+// Adds a version, or corrects one that has no reports yet. Repeating it does no harm.
 pub fn State.publish(edit self, version: Version, take questions: Questions) fails PublishRefusal {
-  if not @versions.has(version) and @versions.size() >= max_versions { fail :too_many_versions }
+  claim if succeeds { @versions.row(version)?.questions == old questions }
+  claim @versions.differs_only_at(old @versions, version)
+  claim if (old @versions).row(version) is some(was) and was.has_reports() {
+    identical(self, old self)
+  }
+
+  if @versions.get(version) is some(published) {
+    if published.questions == questions { return }
+    if published.has_reports() { fail :has_reports }
+  } else if @versions.size() >= max_versions {
+    fail :too_many_versions
+  }
 
   var different = Set<Question>.of(questions)
   for row in @versions.all() {
@@ -34,4 +55,32 @@ pub fn State.publish(edit self, version: Version, take questions: Questions) fai
 
   if different.size > max_different_questions { fail :too_many_questions }
   @versions.put(version, Questionnaire(questions))
+}
+
+// One phone's randomized answers, which exist only until they've been added to a tally.
+pub data Report { version: Version, flip: Flip, answers: List<Bool> }
+
+// `mismatched` means that the version has a different number of questions.
+pub type Outcome = counted | unpublished | mismatched
+
+pub fn State.count(edit self, report: Report) -> Outcome {
+  claim result == match (old @versions).row(report.version) {
+    some(was) => if was.questions.size == report.answers.size { :counted } else { :mismatched }
+    none => :unpublished
+  }
+
+  claim if result is :counted {
+    (old @versions).row(report.version) is some(was)
+      and @versions.row(report.version) is some(now)
+      and now.is_one_report_after(was, report.flip, report.answers)
+      and @versions.differs_only_at(old @versions, report.version)
+  } else {
+    identical(self, old self)
+  }
+
+  question_count =
+    @versions.read(report.version, row => row.questions.size) else return :unpublished
+  if report.answers.size != question_count { return :mismatched }
+  _ = @versions.update(report.version, row => row.count(report.flip, report.answers))
+  :counted
 }

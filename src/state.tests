@@ -21,3 +21,63 @@ test "a question takes room once, however many versions ask it" {
   state.publish(3, numbered_trails(1_501, 500))
   state.publish(4, numbered_trails(250, 500))
 }
+
+fn State.counts(self, version: Version, flip: Flip) -> Text {
+  counts = @versions.get(version)?.tallies.get(flip) else return "none"
+  "{counts.yeses} of {counts.reports}"
+}
+
+test "reports are grouped by version and by flip probability" {
+  var state = State {}
+  state.publish(1, numbered_trails(0, 2))
+  state.publish(2, numbered_trails(0, 2))
+  expect state.count(Report { version: 1, flip: 25, answers: [true, false] }) == :counted
+  expect state.count(Report { version: 1, flip: 25, answers: [true, true] }) == :counted
+  expect state.count(Report { version: 1, flip: 10, answers: [false, false] }) == :counted
+  expect state.count(Report { version: 2, flip: 25, answers: [false, true] }) == :counted
+  expect state.count(Report { version: 2, flip: 10, answers: [true] }) == :mismatched
+  expect state.count(Report { version: 3, flip: 25, answers: [true] }) == :unpublished
+
+  expect state.counts(1, 25) == "[2, 1] of 2"
+  expect state.counts(1, 10) == "[0, 0] of 1"
+  expect state.counts(2, 25) == "[0, 1] of 1"
+  expect state.counts(2, 10) == "none"
+}
+
+test "a version's questions are fixed by its first report" {
+  var state = State {}
+  state.publish(1, numbered_trails(0, 1))
+  state.publish(1, numbered_trails(5, 1))
+  expect state.count(Report { version: 1, flip: 25, answers: [true] }) == :counted
+
+  expect state.publish(1, numbered_trails(0, 1)) fails :has_reports
+  state.publish(1, numbered_trails(5, 1))
+  expect state.counts(1, 25) == "[1] of 1"
+}
+
+fn breaks_rule(before: State, after: State) -> Bool {
+  var tx = saved_state.fake_tx("", Moment.epoch())
+  saved_state.run_rules(before, after, edit tx)
+  tx.broken_rule is not none
+}
+
+fn state_with(questions: Questions, reports: [(Flip, Bool)]) -> State {
+  var state = State {}
+  state.publish(1, questions)
+  for (flip, answer) in reports {
+    _ = state.count(Report { version: 1, flip, answers: [answer] })
+  }
+
+  state
+}
+
+test "the store refuses a change that loses a count, or gives it another meaning" {
+  asked = numbered_trails(0, 1)
+  before = state_with(asked, [(25, true)])
+  expect not breaks_rule(before, state_with(asked, [(25, true), (25, false), (10, true)]))
+
+  expect breaks_rule(before, State {})
+  expect breaks_rule(before, state_with(asked, [(10, true)]))
+  expect breaks_rule(before, state_with(asked, [(25, false), (25, false)]))
+  expect breaks_rule(before, state_with(numbered_trails(1, 1), [(25, true)]))
+}

@@ -1,0 +1,55 @@
+// The running totals for the reports that share a version and a flip probability.
+import server/store
+
+// The percent chance with which a phone flipped each answer. Below this range an answer could be
+// relied on, and at 50 it would say nothing at all.
+pub type Flip = Int where 10 <= it <= 49
+
+// `yeses` has a count for each question, of the reports that said yes to it.
+pub type Tally { pub readonly reports: Size = 0, pub readonly yeses: List<Size> }
+  claim every count in @yeses { count <= @reports }
+
+pub Tally is store.Row, Equal
+
+pub fn Tally.new(question_count: Size) -> Tally {
+  claim result.reports == 0 and result.yeses.size == question_count
+  claim every count in result.yeses { count == 0 }
+
+  Tally { yeses: List.filled(question_count, 0) }
+}
+
+pub spec fn Tally.is_just(self, answers: [Bool]) -> Bool {
+  @reports == 1 and @yeses.size == answers.size and every i, is_yes in answers {
+    @yeses[i] == if is_yes { 1 } else { 0 }
+  }
+}
+
+pub spec fn Tally.is_one_report_after(self, before: Tally, answers: [Bool]) -> Bool {
+  @reports == before.reports + 1
+    and @yeses.size == answers.size
+    and before.yeses.size == answers.size
+    and every i, is_yes in answers {
+      @yeses[i] == before.yeses[i] + if is_yes { 1 } else { 0 }
+    }
+}
+
+pub fn Tally.add(edit self, answers: [Bool]) {
+  require answers.size == @yeses.size
+
+  claim @is_one_report_after(old self, answers)
+
+  @reports += 1
+  for i, is_yes in answers {
+    if is_yes { @yeses[i] += 1 }
+  }
+}
+
+// Returns whether counting more reports could have turned `before` into this.
+pub fn Tally.follows(self, before: Tally) -> Bool {
+  if @yeses.size != before.yeses.size { return false }
+  for i, count in @yeses {
+    if not (0 <= count - before.yeses[i] <= @reports - before.reports) { return false }
+  }
+
+  true
+}
