@@ -1,0 +1,78 @@
+// Keeps a report from being counted twice, however often its datagram arrives, without storing
+// anything about it.
+//
+// A phone asks for a ticket, and sends it with every copy of one report. What became of each used
+// ticket is remembered in memory, for the period that issued it and the next. A ticket from an
+// earlier period, or from before a restart, might have been used, so it's never accepted.
+
+pub const period_length = 5m
+
+// A flood of reports ends a period early, so that it can't fill the memory.
+pub const max_remembered = 1_000_000
+
+// `run` is drawn at random when the server starts, and `number` for each ticket.
+pub data Ticket { run: u64, period: u32, number: u64 }
+
+// What became of a report. Any verdict but the first two means that it wasn't counted.
+pub type Verdict =
+  | counted
+  | unsure       // It may or may not have been counted.
+  | unsaved      // The store couldn't take it.
+  | unpublished  // Its version isn't known.
+  | mismatched   // Its version has a different number of questions.
+  | reliable     // Its answers weren't flipped often enough to be deniable.
+  | invalid
+
+pub type Tickets {
+  run: u64,
+  period: u32 = 0,
+  period_began: MonotonicTime,
+  current: Map<u64, Verdict> = Map(),
+  previous: Map<u64, Verdict> = Map(),
+}
+  // A used ticket never becomes usable again, and its verdict is only ever kept or forgotten.
+  claim every method {
+    every ticket: Ticket {
+      if ticket.period <= old @period and (old self).verdict(ticket) is some(was) {
+        @verdict(ticket) == was or @verdict(ticket) == :unsure
+      }
+    }
+  }
+
+pub fn Tickets.new(run: u64, now: MonotonicTime) -> Tickets {
+  claim every ticket: Ticket { ticket.run == run or result.verdict(ticket) == :unsure }
+
+  Tickets { run, period_began: now }
+}
+
+pub fn Tickets.issue(self, number: u64) -> Ticket { Ticket { run: @run, period: @period, number } }
+
+// Returns none if the ticket is still good for a report.
+pub fn Tickets.verdict(self, ticket: Ticket) -> Verdict? {
+  if ticket.run != @run { return :unsure }
+  match Int(@period) - ticket.period {
+    0 => @current.get(ticket.number)
+    1 => @previous.get(ticket.number)
+    else => :unsure
+  }
+}
+
+pub fn Tickets.record(edit self, ticket: Ticket, verdict: Verdict) {
+  require @verdict(ticket) is none
+
+  claim @verdict(ticket) == verdict
+  claim every other: Ticket {
+    other == ticket or @verdict(other) == (old self).verdict(other)
+  }
+
+  edit verdicts = if ticket.period == @period { @current } else { @previous }
+  verdicts[ticket.number] = verdict
+}
+
+// Begins a new period if it's time to.
+pub fn Tickets.advance(edit self, now: MonotonicTime, limit: Size = max_remembered) {
+  if now - @period_began < period_length and @current.size + @previous.size < limit { return }
+  @previous = replace(edit @current, Map())
+  @period += 1
+  @period_began = now
+}

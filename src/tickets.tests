@@ -1,0 +1,35 @@
+test "a ticket's verdict is remembered through the next period, and then it's unsure" {
+  start = Clock.monotonic()
+  var tickets = Tickets(7, start)
+  used = tickets.issue(1)
+  late = tickets.issue(2)
+  unused = tickets.issue(3)
+  tickets.record(used, :counted)
+
+  tickets.advance(start + 5m)
+  tickets.advance(start + 10m - 1ms)
+  expect tickets.verdict(used) == :counted
+  expect tickets.verdict(tickets.issue(1)) is none
+  tickets.record(late, :mismatched)
+  expect tickets.verdict(late) == :mismatched
+  expect tickets.verdict(unused) is none
+
+  tickets.advance(start + 10m)
+  expect tickets.verdict(each(used, late, unused)) == :unsure
+}
+
+test "a ticket from another run, or from a period that hasn't begun, isn't accepted" {
+  tickets = Tickets(7, Clock.monotonic())
+  expect tickets.verdict(Ticket { run: 8, period: 0, number: 1 }) == :unsure
+  expect tickets.verdict(Ticket { run: 7, period: 1, number: 1 }) == :unsure
+}
+
+test "a flood shortens the periods, and new tickets still work" {
+  now = Clock.monotonic()
+  var tickets = Tickets(7, now)
+  for number in 0..100 {
+    tickets.advance(now, limit: 10)
+    tickets.record(tickets.issue(u64(number)), :counted)
+    expect tickets.current.size + tickets.previous.size <= 11
+  }
+}
