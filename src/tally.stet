@@ -1,9 +1,11 @@
 // The running totals for the reports that share a version and a flip probability.
 import server/store
 
+pub const min_flip = 10
+
 // The percent chance with which a phone flipped each answer. Below this range an answer could be
 // relied on, and at 50 it would say nothing at all.
-pub type Flip = Int where 10 <= it <= 49
+pub type Flip = Int where min_flip <= it <= 49
 
 // `yeses` has a count for each question, of the reports that said yes to it.
 pub type Tally { pub readonly reports: Size = 0, pub readonly yeses: List<Size> }
