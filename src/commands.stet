@@ -2,13 +2,13 @@
 import error
 import server/rules
 import ./question
-import ./questionnaire { Questions, Version, max_questions }
+import ./questionnaire { Questionnaire, Questions, Version, max_questions }
 import ./state { PublishRefusal, database }
 
 // Why a command wasn't carried out, in words for the ranger.
 pub data Refusal { message: Text }
 
-pub type Command = publish(version: Version, questions: Questions) | versions
+pub type Command = publish(version: Version, questions: Questions) | versions | tallies(Version)
 
 // Returns none if the first word doesn't name a command.
 pub fn parse(words: [Str]) -> Command? fails Refusal {
@@ -16,6 +16,8 @@ pub fn parse(words: [Str]) -> Command? fails Refusal {
     ["publish", version, _, ..] => :publish(parse_version(version), parse_questions(words[2..]))
     ["publish", ..] => fail Refusal { message: "write publish VERSION QUESTION..." }
     ["versions"] => :versions
+    ["tallies", version] => :tallies(parse_version(version))
+    ["tallies", ..] => fail Refusal { message: "write tallies VERSION" }
     else => none
   }
 }
@@ -44,7 +46,17 @@ pub fn run(command: Command) -> List<Text> fails Refusal {
     :versions => database.state().versions.all().map(row => {
       "{row.key()} {row.value().questions.map(asked => asked.word()).join(" ")}"
     })
+    :tallies(version) => tally_lines(database.state().versions.get(version)
+      else fail Refusal { message: "there's no such version" })
   }
+}
+
+fn tally_lines(published: Questionnaire) -> List<Text> {
+  published.tallies.entry_list().sorted_by(entry => entry.key).map(entry => {
+    counts = entry.value
+    yeses = counts.yeses.map(count => "{count}").join(" ")
+    "flip {entry.key} reports {counts.reports} yeses {yeses}"
+  })
 }
 
 fn publish(version: Version, questions: Questions) fails Refusal {

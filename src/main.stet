@@ -1,19 +1,28 @@
-// RANGER_TOKENS=NAME:TOKEN,... trail-survey --rangers HOST:PORT [--data DIR]
+// RANGER_TOKENS=NAME:TOKEN,... trail-survey --phones HOST:PORT --rangers HOST:PORT [--data DIR]
 //
 // Estimates which trails and guide pages are used, from answers that phones have randomized.
 import cli
 import net
+import serving
 import system
 import tasks
 import server/config
 import server/listener
 import server/saved_state
+import ./phones
 import ./rangers
 import ./state { database }
 
 data Options is cli.Cli {
+  phones: net.Address,   // where phones send reports, by UDP
   rangers: net.Address,  // where rangers connect, by TCP
   data: cli.File?,       // the folder that holds the tallies (data by default)
+}
+
+data SocketFailed {}
+
+SocketFailed is Shown {
+  fn text(self) -> LogLine { "the phones' socket failed" }
 }
 
 fn serve_rangers(address: net.Address, tokens: config.Tokens) {
@@ -28,12 +37,26 @@ fn serve_rangers(address: net.Address, tokens: config.Tokens) {
   if not has_listened { tasks.quit(1) }
 }
 
+// Returns once the rangers' listener has shut down, and the last batch of reports has been saved.
+fn serve(options: Options, tokens: config.Tokens) {
+  _serving = serving.begin()
+  socket = net.listen_udp(options.phones.host, options.phones.port)
+  Console.line("listening for phones on {options.phones}")
+  tasks.cancel_when(
+    () => {
+      phones.collect(socket)
+      if not tasks.is_canceled() { fail SocketFailed {} }
+    },
+    () => serve_rangers(options.rangers, tokens),
+  )
+}
+
 fn main() {
   system.private_file_modes()
   options = cli.read<Options>("trail-survey")
   tokens = config.tokens_from_env("RANGER_TOKENS")
   data: Path = options.data?.path() else "data"
   with saved_state.Store = database.open_in(data) {
-    database.upkeep().run(() => serve_rangers(options.rangers, tokens))
+    database.upkeep().run(() => serve(options, tokens))
   }
 }

@@ -1,5 +1,9 @@
 // These tests run the real main on a simulated network, disk and clock.
-import server/scenarios { power_loss, set_disk_fault, start, write_bytes }
+import tasks
+import server/scenarios {
+  checkpoint, kill, send_sigterm, udp_connect_to, wait, power_loss, set_disk_fault, start,
+  write_bytes,
+}
 
 with scenarios
 
@@ -8,7 +12,13 @@ const token = "0123456789abcdef0123456789abcdef"
 fn with_server(scenario: fn()) {
   scenarios.run(
     main,
-    settings: ["RANGER_TOKENS=ann:{token}", "--rangers", "127.0.0.1:8090"],
+    settings: [
+      "RANGER_TOKENS=ann:{token}",
+      "--phones",
+      "127.0.0.1:8091",
+      "--rangers",
+      "127.0.0.1:8090",
+    ],
     scenario,
   )
 }
@@ -23,6 +33,33 @@ fn converse(lines: Str) -> Text {
 
 // Signs in as a ranger, and returns the reply to a command.
 fn ask(command: Str) -> Text { converse("login {token}\n{command}").trim_prefix("ok 0\n") }
+
+// Sends a datagram from the named phone, and returns the reply, which is empty if there was none.
+fn transmit(phone: Str, datagram: [u8]) -> Text {
+  udp_connect_to(phone, 8091)
+  write_bytes(phone, datagram, 15s).bytes().utf8_lossy().trim_end()
+}
+
+fn get_ticket(phone: Str = "phone") -> Text {
+  transmit(phone, "hello".pad_end(48)).strip_prefix("ticket ") else panic("there was no ticket")
+}
+
+// Sends a report, such as "1 25 yn", and returns its verdict.
+fn send_report(ticket: Str, report: Str, phone: Str = "phone") -> Text {
+  transmit(phone, "report {ticket} {report}\n").trim_prefix("{ticket} ")
+}
+
+fn submit(report: Str, phone: Str = "phone") -> Text {
+  send_report(get_ticket(phone), report, phone)
+}
+
+// Starts the server with a version 1 that has two questions.
+fn with_survey(scenario: fn()) {
+  with_server(() => {
+    expect ask("publish 1 trail:rim page:bears") == "ok 0"
+    scenario()
+  })
+}
 
 // ## Signing in
 
@@ -75,5 +112,147 @@ test "a line that isn't a command closes the connection, and the lines after it 
     expect ask("hello\npublish 1 trail:rim") == "error unknown command"
     expect ask("x".repeat(40_000)) == "error the line is too long"
     expect ask("versions") == "ok 0"
+  })
+}
+
+// ## Reports
+
+test "confirmed reports are tallied by flip probability, and survive a power failure" {
+  with_survey(() => {
+    for report in ["1 25 yn", "1 10 ny", "1 25 yy"] { expect submit(report) == "counted" }
+
+    power_loss()
+    start([])
+    expect ask("tallies 1") == "ok 2\nflip 10 reports 1 yeses 0 1\nflip 25 reports 2 yeses 2 1"
+    expect ask("tallies 2") == "error there's no such version"
+    expect ask("publish 1 page:bears trail:rim")
+      == "error that version has reports, so its questions can't change"
+  })
+}
+
+test "a report that can't be used is refused with the reason, and junk gets no reply" {
+  with_survey(() => {
+    expect submit("2 25 yn") == "unpublished"
+    expect submit("1 25 y") == "mismatched"
+    expect submit("1 25 ynn") == "mismatched"
+    expect submit("1 0 yn") == "reliable"
+    expect submit("1 50 yn") == "invalid"
+    expect transmit("stranger", "hello") == ""
+    expect transmit("stranger", [0xff, 0]) == ""
+    expect transmit("stranger", "hello".pad_end(1_201)) == ""
+    expect ask("tallies 1") == "ok 0"
+  })
+}
+
+test "a repeat isn't counted, whether it comes at once, after a restart or much later" {
+  with_survey(() => {
+    first = get_ticket()
+    expect send_report(first, "1 25 yn") == "counted"
+    expect send_report(first, "1 25 yn", phone: "same phone, new address") == "counted"
+
+    kill()
+    start([])
+    expect send_report(first, "1 25 yn") == "unsure"
+
+    second = get_ticket()
+    for verdict in ["counted", "counted", "unsure"] {
+      expect send_report(second, "1 25 yn") == verdict
+      wait(5m)
+    }
+
+    expect ask("tallies 1") == "ok 1\nflip 25 reports 2 yeses 2 0"
+  })
+}
+
+test "a refusal is final for its ticket, so the report can safely be sent with another" {
+  with_survey(() => {
+    early = get_ticket()
+    expect send_report(early, "2 25 y") == "unpublished"
+    expect ask("publish 2 trail:rim") == "ok 0"
+    expect send_report(early, "2 25 y") == "unpublished"
+
+    set_disk_fault(:full)
+    unlucky = get_ticket()
+    expect send_report(unlucky, "2 25 y") == "unsaved"
+    set_disk_fault(:ok)
+    expect send_report(unlucky, "2 25 y") == "unsaved"
+
+    expect submit("2 25 y") == "counted"
+    expect ask("tallies 2") == "ok 1\nflip 25 reports 1 yeses 1"
+  })
+}
+
+test "phones that report at once each get their own verdict, and copies count once" {
+  with_survey(() => {
+    reports = ["1 25 yn", "9 25 yn", "1 25 yy", "1 25 y"]
+    tickets = reports.map(_ => get_ticket())
+    verdicts = simulate(only: [], () => tasks.map_index(8, i => {
+      send_report(tickets[i % 4], reports[i % 4], phone: "phone-{i}")
+    }))
+
+    for i, expected in ["counted", "unpublished", "counted", "mismatched"] {
+      expect [verdicts[i], verdicts[i + 4]].filter(verdict => verdict != "").has(expected)
+      expect send_report(tickets[i], reports[i]) == expected
+    }
+
+    expect ask("tallies 1") == "ok 1\nflip 25 reports 2 yeses 2 1"
+  })
+}
+
+test "a correction that races with the first report never changes what the report meant" {
+  with_survey(() => {
+    ticket = get_ticket()
+    delay = each(0ms, 100ms, 200ms, 300ms)
+    wait(1s)
+    (verdict, reply) = simulate(
+      only: [],
+      () => tasks.all(
+        () => send_report(ticket, "1 25 yn"),
+        () => {
+          wait(delay)
+          ask("publish 1 trail:rim")
+        },
+      ),
+    )
+
+    if reply == "ok 0" {
+      expect verdict == "mismatched" and ask("tallies 1") == "ok 0"
+    } else {
+      expect verdict == "counted" and ask("versions") == "ok 1\n1 trail:rim page:bears"
+    }
+  })
+}
+
+test "a shutdown saves and confirms the reports that have arrived" {
+  with_survey(() => {
+    ticket = get_ticket()
+    wait(1s)
+    since = checkpoint()
+    (verdict, _) = tasks.all(
+      () => send_report(ticket, "1 25 yn"),
+      () => {
+        wait(50ms)
+        send_sigterm()
+      },
+    )
+
+    expect verdict == "counted" and since.exit_codes() == [0]
+    start([])
+    expect ask("tallies 1") == "ok 1\nflip 25 reports 1 yeses 1 0"
+  })
+}
+
+test "whatever fails, a report that's sent twice counts at most once, as its verdicts say" {
+  with_survey(() => {
+    expect submit("1 25 ny") == "counted"
+    ticket = get_ticket()
+    first = simulate(() => send_report(ticket, "1 25 yn"))
+    verdicts = [first, send_report(ticket, "1 25 yn")]
+
+    tallies = ask("tallies 1")
+    was_counted = tallies == "ok 1\nflip 25 reports 2 yeses 1 1"
+    expect was_counted or tallies == "ok 1\nflip 25 reports 1 yeses 0 1"
+    if verdicts.has("counted") { expect was_counted }
+    if verdicts.has("unsaved") { expect not was_counted }
   })
 }
