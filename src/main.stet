@@ -11,7 +11,7 @@ import server/listener
 import server/saved_state
 import ./phones
 import ./rangers
-import ./state { database }
+import ./state { database, erase_history, store_options }
 
 data Options is cli.Cli {
   phones: net.Address,   // where phones send reports, by UDP
@@ -39,6 +39,8 @@ fn serve_rangers(address: net.Address, tokens: config.Tokens) {
 
 // Returns once the rangers' listener has shut down, and the last batch of reports has been saved.
 fn serve(options: Options, tokens: config.Tokens) {
+  erase_history()  // The last run may have been killed before it could.
+
   _serving = serving.begin()
   socket = net.listen_udp(options.phones.host, options.phones.port)
   Console.line("listening for phones on {options.phones}")
@@ -56,7 +58,7 @@ fn main() {
   options = cli.read<Options>("trail-survey")
   tokens = config.tokens_from_env("RANGER_TOKENS")
   data: Path = options.data?.path() else "data"
-  with saved_state.Store = database.open_in(data) {
+  with saved_state.Store = database.open_in(data, store_options) {
     database.upkeep().run(() => serve(options, tokens))
   }
 }

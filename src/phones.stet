@@ -3,8 +3,9 @@
 import net
 import tasks
 import server/rules
+import server/saved_state
 import ./datagrams
-import ./state { Report, database }
+import ./state { Report, database, erase_history }
 import ./tickets { Ticket, Tickets, Verdict }
 
 // A batch is saved after this long, or once it has had this many datagrams.
@@ -20,6 +21,11 @@ type Collector { socket: read net.Socket, tickets: Tickets, batch: Map<Ticket, W
 
 // Serves phones until it's canceled, or the socket fails.
 pub fn collect(socket: net.Socket) {
+  // Only these two can store or log anything, and neither is given a sender or a ticket.
+  claim never uses saved_state.Store except [save, erase_history]
+  claim never uses Log except [save, erase_history]
+  claim never uses files except [saved_state.Store]
+
   var collector = Collector { socket, tickets: Tickets(random_u64(), Clock.monotonic()) }
   while receive(socket) is some(first) {
     // This comes between batches, so that no ticket expires while its report is waiting.
@@ -69,6 +75,7 @@ fn Collector.finish_batch(edit self) {
   if @batch.is_empty() { return }
   batch = replace(edit @batch, Map())
   verdicts = save(batch.map((_, waiting) => waiting.report))
+  if verdicts.any(verdict => verdict is :counted | :unsure) { erase_history() }
   for i, entry in batch.entry_list() { @settle(entry.key, entry.value.sender, verdicts[i]) }
 }
 

@@ -16,6 +16,15 @@ pub State is store.Tables
 
 pub const database = saved_state.Database<State>.new()
 
+// The store's journal has each earlier value of a tally, and the difference between two of those
+// can be one visitor's answers. So call this after counting, to leave only the latest.
+pub fn erase_history() {
+  database.erase_removed_data() catch e { Log.line("can't erase the earlier tallies yet: {e}") }
+}
+
+// If `erase_history` fails, the store goes on trying by itself.
+pub const store_options = saved_state.Options { erase_within: 1m }
+
 pub State is saved_state.Stored {
   fn rules(before: State, after: State, edit tx: saved_state.Tx) {
     only_counts = after.versions.all_changes(before.versions, (_, earlier, later) => {
