@@ -1,14 +1,21 @@
 // What a ranger can ask for, and the replies. README.md describes them.
+import cores
 import error
 import server/rules
-import ./question
+import ./question { Kind }
 import ./questionnaire { Questionnaire, Questions, Version, max_questions }
+import ./ranking
 import ./state { PublishRefusal, database }
+import ./usage_table
 
 // Why a command wasn't carried out, in words for the ranger.
 pub data Refusal { message: Text }
 
-pub type Command = publish(version: Version, questions: Questions) | versions | tallies(Version)
+pub type Command =
+  | publish(version: Version, questions: Questions)
+  | versions
+  | tallies(Version)
+  | usage(Kind)
 
 // Returns none if the first word doesn't name a command.
 pub fn parse(words: [Str]) -> Command? fails Refusal {
@@ -18,6 +25,9 @@ pub fn parse(words: [Str]) -> Command? fails Refusal {
     ["versions"] => :versions
     ["tallies", version] => :tallies(parse_version(version))
     ["tallies", ..] => fail Refusal { message: "write tallies VERSION" }
+    ["usage", "trails"] => :usage(:trail)
+    ["usage", "pages"] => :usage(:page)
+    ["usage", ..] => fail Refusal { message: "write usage trails, or usage pages" }
     else => none
   }
 }
@@ -46,9 +56,17 @@ pub fn run(command: Command) -> List<Text> fails Refusal {
     :versions => database.state().versions.all().map(row => {
       "{row.key()} {row.value().questions.map(asked => asked.word()).join(" ")}"
     })
+    :usage(kind) => usage_lines(kind)
     :tallies(version) => tally_lines(database.state().versions.get(version)
       else fail Refusal { message: "there's no such version" })
   }
+}
+
+// With many questions and versions this takes a while, and phones shouldn't have to wait for it.
+fn usage_lines(kind: Kind) -> List<Text> fails Refusal {
+  saved = database.state()
+  cores.compute(() => usage_table.lines(kind, ranking.of(kind, saved.versions.all().values())))
+    else fail Refusal { message: "the server is busy, so try later" }
 }
 
 fn tally_lines(published: Questionnaire) -> List<Text> {

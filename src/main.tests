@@ -257,6 +257,43 @@ test "whatever fails, a report that's sent twice counts at most once, as its ver
   })
 }
 
+// ## Usage
+
+test "rangers read corrected shares, their ranges, and which places are too close to call" {
+  with_server(() => {
+    expect ask("publish 1 trail:rim trail:falls page:bears") == "ok 0"
+    expect ask("publish 2 trail:cave trail:falls trail:rim") == "ok 0"
+    expect ask("publish 3 trail:marsh") == "ok 0"
+
+    // These are the expected answers if all use the rim and the cave, none the falls, and half the
+    // page about bears.
+    for (report, count) in [
+      ("1 10 yny", 20),
+      ("1 10 ynn", 16),
+      ("1 10 nyn", 4),
+      ("2 25 yny", 15),
+      ("2 25 nyn", 5),
+    ] {
+      for _ in 0..count { expect submit(report) == "counted" }
+    }
+
+    expect ask("usage trails") == """
+      ok 5
+      place  trail  used by    low    high  reports  too close to call with
+          1  cave    100.0%  28.7%  100.0%       20  2-3
+          2  rim     100.0%  68.3%  100.0%       60  1
+          3  falls     0.0%   0.0%   31.7%       60  1
+          -  marsh        -      -       -        0  -
+      """
+    expect ask("usage pages") == """
+      ok 2
+      place  page   used by    low   high  reports  too close to call with
+          1  bears    50.0%  23.1%  76.9%       40  none
+      """
+    expect ask("usage") == "error write usage trails, or usage pages"
+  })
+}
+
 // ## What's stored
 
 // Counts the copies of version 1's row in the store's files, by a question that's saved with it.
