@@ -1,0 +1,115 @@
+#!/usr/bin/env python3
+"""Checks the built server with real sockets and files: a survey whose truth is known, a kill, junk,
+and the most data that the limits allow. The test runner sets PROGRAM and PORT."""
+import contextlib
+import os
+import pathlib
+import random
+import socket
+import subprocess
+import sys
+import time
+
+sys.dont_write_bytecode = True
+sys.path.insert(0, str(pathlib.Path(__file__).resolve().parent.parent / "demo"))
+import phone
+
+TOKEN = "0123456789abcdef0123456789abcdef"
+ADDRESS = ("127.0.0.1", int(os.environ["PORT"]))
+
+
+@contextlib.contextmanager
+def server(data):
+    at = "%s:%d" % ADDRESS
+    command = [os.environ["PROGRAM"], "--phones", at, "--rangers", at, "--data", data]
+    env = {"RANGER_TOKENS": f"ann:{TOKEN}", "BACKUP_SENT": "none"}
+    with subprocess.Popen(command, env=env, stdout=subprocess.PIPE) as process:
+        try:
+            for _ in range(2):
+                assert process.stdout.readline().startswith(b"listening")
+            yield process
+        finally:
+            process.kill()
+
+
+@contextlib.contextmanager
+def timed(what):
+    start = time.monotonic()
+    yield
+    print(f"{what}: {time.monotonic() - start:.1f} s", flush=True)
+
+
+def ask(command):
+    with socket.create_connection(ADDRESS, 60) as sock, sock.makefile() as replies:
+        sock.sendall(f"login {TOKEN}\n{command}\n".encode())
+        assert replies.readline() == "ok 0\n"
+        head = replies.readline()
+        assert head.startswith("ok "), head
+        return [replies.readline().rstrip("\n") for _ in range(int(head[3:]))]
+
+
+def check_survey():
+    rng = random.Random(1)
+    reports = phone.crowd(1, 10, 1500, [70, 30], rng)
+    reports += phone.crowd(1, 30, 1500, [70, 30], rng)
+    reports += phone.crowd(2, 25, 2000, [70, 30, 70], rng)
+    with server("survey") as process:
+        ask("publish 1 trail:rim trail:falls")
+        ask("publish 2 trail:cave trail:falls trail:rim")
+        with socket.socket(socket.AF_INET, socket.SOCK_DGRAM) as stranger:
+            for _ in range(20_000):
+                start = rng.choice([b"", b"report ", b"report " + b"0" * 40 + b" "])
+                stranger.sendto(start + rng.randbytes(rng.randrange(1_400)), ADDRESS)
+
+        with timed("5,000 reports"):
+            assert phone.send_all(ADDRESS, reports) == {"counted": 5000}
+
+    # That server was killed.
+    stored = b"".join(path.read_bytes() for path in pathlib.Path("survey").iterdir())
+    assert stored.count(b"cave") == 1, "an earlier tally is still on the disk"
+
+    with server("survey") as process:
+        expected = []
+        for group in [(1, 10), (1, 30), (2, 25)]:
+            sent = [report[2] for report in reports if report[:2] == group]
+            yeses = " ".join(str(column.count("y")) for column in zip(*sent))
+            expected.append(f"flip {group[1]} reports {len(sent)} yeses {yeses}")
+        assert ask("tallies 1") + ask("tallies 2") == expected
+
+        truth = {"rim": (70, "5000"), "cave": (70, "2000"), "falls": (30, "5000")}
+        rows = [line.split() for line in ask("usage trails")[1:]]
+        for _, name, _, low, high, count, _ in rows:
+            assert float(low[:-1]) <= truth[name][0] <= float(high[:-1]), rows
+            assert count == truth[name][1], rows
+        assert [row[-1] for row in rows] == ["2", "1", "none"], rows
+
+        process.terminate()
+        assert process.wait(10) == 0
+
+
+def check_largest():
+    rng = random.Random(2)
+    names = [f"trail:{i:064}" for i in range(2_000)]
+    reports = [
+        (version, flip, "".join(rng.choices("yn", k=500)))
+        for version in range(200)
+        for flip in range(10, 50)
+    ]
+    with server("largest"):
+        with timed("200 versions of 500 questions"):
+            for version in range(200):
+                ask(f"publish {version} " + " ".join(rng.sample(names, 500)))
+        with timed("a report for each of 8,000 tallies"):
+            assert phone.send_all(ADDRESS, reports) == {"counted": 8000}
+        with timed("one more report"):
+            assert phone.send(ADDRESS, 0, 25, "y" * 500) == "counted"
+
+    with server("largest"):
+        with timed("usage"):
+            rows = [line.split() for line in ask("usage trails")[1:]]
+        assert len(rows) == 2_000 and sum(int(row[5]) for row in rows) == 8_001 * 500
+        assert len(ask("versions")) == 200 and len(ask("tallies 199")) == 40
+
+
+check_survey()
+check_largest()
