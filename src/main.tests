@@ -115,6 +115,13 @@ test "a line that isn't a command closes the connection, and the lines after it 
   })
 }
 
+test "quit closes the connection" {
+  with_server(() => {
+    reply = write_bytes("ranger", "login {token}\nquit\nversions\n", 1s)
+    expect reply.bytes() == "ok 0\n" and reply.is_closed()
+  })
+}
+
 // ## Reports
 
 test "confirmed reports are tallied by flip probability, and survive a power failure" {

@@ -27,6 +27,7 @@ pub fn handle_connection(edit connection: listener.Connection, tokens: config.To
     connection.mark_idle()
     line = connection.read_line(max_line_size).utf8_lossy()
     if line.is_blank() { continue }
+    if line.trim() == "quit" { return }
 
     // The client may be speaking another protocol, so its later lines mustn't run as commands.
     reply = respond(line) else return connection.send("error unknown command\n")
