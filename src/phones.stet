@@ -24,6 +24,7 @@ pub fn collect(socket: net.Socket) {
   // Only these two can store or log anything, and neither is given a sender or a ticket.
   claim never uses saved_state.Store except [save, erase_history]
   claim never uses Log except [save, erase_history]
+  claim never uses Stdout
   claim never uses files except [saved_state.Store]
 
   var collector = Collector { socket, tickets: Tickets(random_u64(), Clock.monotonic()) }

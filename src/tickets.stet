@@ -31,15 +31,18 @@ pub type Tickets {
   previous: Map<u64, Verdict> = Map(),
 }
   // A used ticket never becomes usable again, and its verdict is only ever kept or forgotten.
+  claim every method { @run == old @run and @period >= old @period }
   claim every method {
     every ticket: Ticket {
-      if ticket.period <= old @period and (old self).verdict(ticket) is some(was) {
+      if (ticket.run != @run or ticket.period <= old @period)
+          and (old self).verdict(ticket) is some(was) {
         @verdict(ticket) == was or @verdict(ticket) == :unsure
       }
     }
   }
 
 pub fn Tickets.new(run: u64, now: MonotonicTime) -> Tickets {
+  claim result.run == run
   claim every ticket: Ticket { ticket.run == run or result.verdict(ticket) == :unsure }
 
   Tickets { run, period_began: now }
@@ -60,7 +63,7 @@ pub fn Tickets.verdict(self, ticket: Ticket) -> Verdict? {
 pub fn Tickets.record(edit self, ticket: Ticket, verdict: Verdict) {
   require @verdict(ticket) is none
 
-  claim @verdict(ticket) == verdict
+  claim @verdict(ticket) == verdict and ticket.period <= @period
   claim every other: Ticket {
     other == ticket or @verdict(other) == (old self).verdict(other)
   }
