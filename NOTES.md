@@ -6,9 +6,11 @@
 - **May a tally hold just one report?** Exact tallies mean that the first report in a group is the
   whole tally, and that a ranger who reads a tally before and after a report can subtract. What that
   shows is still randomized, and has no sender. Hiding it would take inexact or delayed tallies, so
-  it isn't hidden.
+  it isn't hidden. Two backups can be subtracted in the same way.
 - **Should forged reports be kept out?** Phones have no identity, so anyone who can reach the UDP
   port can make reports up. Limiting each sender would mean remembering addresses, so nothing does.
+- **Is losing a report better than counting it twice?** Telling which is which after a restart would
+  take a stored record of each report. So one that's in flight then is answered `unsure`, and dropped.
 
 ## Rules that must always hold
 1. Nobody's own answers or address are stored. Only running tallies are.
@@ -19,3 +21,14 @@
 5. A question that a visitor's guide didn't ask never counts as their no.
 6. Answers keep their meaning: a version's questions can't change once it has a report.
 7. Rangers aren't told that one trail or page is ahead of another when it's too close to call.
+
+## Other rules
+- Every report has the same weight in an estimate, whatever its flip probability. So reports that
+  flip nearly half of their answers widen the ranges a great deal.
+- An estimate that noise takes below 0% or above 100% is shown at that end, with its usual margin.
+- Places with the same estimate are listed by name. A question with no reports comes last, unranked.
+- Reports are saved in batches, so a verdict takes about 200 ms. A copy that arrives meanwhile gets no
+  reply of its own.
+- Every copy of a report gets its ticket's first verdict, or `unsure` once the ticket has expired.
+- Versions and tallies can't be removed or reset. To start afresh, use another data folder.
+- Any ranger may publish. A wrong token, an unknown command or ten idle minutes close the connection.

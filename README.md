@@ -1,2 +1,103 @@
 # Deniable Trail Survey
-Estimates which park trails and guide pages are used, from answers that phones have randomized.
+A server that estimates which park trails and guide pages are used, without getting a reliable answer
+from anyone. Each phone flips some of its yes-or-no answers at random, and sends them over UDP. The
+server keeps one tally for each questionnaire version and flip probability, corrects each for its
+noise, and shows rangers the estimates, their ranges, and which places are too close to call.
+
+## Try it
+```sh
+stet build
+TOKEN=$(python3 -c 'import secrets; print(secrets.token_hex(16))')
+RANGER_TOKENS=ann:$TOKEN tmp/main --phones 127.0.0.1:7001 --rangers 127.0.0.1:7000 --data data &
+sleep 1
+
+# Any program that sends lines over TCP will do for a ranger. This one only needs bash.
+ranger() (
+  exec 3<> /dev/tcp/127.0.0.1/7000
+  printf 'login %s\n%s\nquit\n' "$TOKEN" "$*" >&3
+  cat <&3
+)
+
+ranger publish 1 trail:rim trail:falls page:bears
+ranger publish 2 trail:rim trail:falls trail:cave page:bears
+demo/phone.py 127.0.0.1:7001 1 25 3000 70 30 50     # 3,000 visitors who flip 25% of their answers
+demo/phone.py 127.0.0.1:7001 2 10 1000 70 30 27 50  # 1,000 who flip 10%, and whose guide has the cave
+ranger usage trails
+kill %1
+```
+The table will be close to this:
+```
+place  trail  used by    low   high  reports  too close to call with
+    1  rim      68.0%  63.4%  72.5%     4000  none
+    2  falls    30.2%  25.6%  34.7%     4000  3
+    3  cave     25.5%  19.3%  31.7%     1000  2
+```
+- **used by** is the share of visitors who used it, among those whose guide asked. **reports** is how
+  many of those reported.
+- At least 19 times in 20, *every* range in a table holds its true share. The ranges are cautious
+  (Hoeffding's bound), so they hold for a handful of reports too, and they widen with the table's length.
+- Two places are too close to call when their ranges overlap.
+- The ranges assume honest phones, and that those who report are typical. They can't allow for a
+  trail whose walkers never find a signal, or for one version's visitors differing from another's.
+
+## The rangers' protocol (TCP)
+Each command is a line. The reply is `ok N` and then N lines, or `error` and the reason. The connection
+isn't encrypted, so keep this port on a private network.
+
+| Command | What it does |
+|-|-|
+| `login TOKEN` | Comes first. `RANGER_TOKENS` has `name:token` pairs, separated by commas |
+| `publish VERSION QUESTION...` | Sets a version's questions, in the order that phones answer them. Each is `trail:NAME` or `page:NAME`, and is the same question in every version that has it. They can be corrected until the version's first report |
+| `versions` | Lists each version and its questions |
+| `tallies VERSION` | Lists its uncorrected tallies, as in `flip 25 reports 3 yeses 2 0 1` |
+| `usage trails`, `usage pages` | Shows the table above |
+| `quit` | Closes the connection |
+
+A version is a number from 0 to 4294967295, and a name is 1 to 64 of `a-z`, `0-9` and `-`. There's room
+for 200 versions, 500 questions in each, and 2,000 different questions in all.
+
+## The phones' protocol (UDP)
+demo/phone.py is a working client. Each message is one datagram of text, of up to 1,200 bytes.
+
+1. Flip each answer independently, with a chance of FLIP percent, which is a whole number from 10 to
+   49. Do this once for a visit, and keep only the result.
+2. When there's a signal, send `hello`, padded with spaces to 48 bytes. The reply is `ticket TICKET`.
+   A ticket is good for at least five minutes, unless the server restarts or is flooded.
+3. Send `report TICKET VERSION FLIP ANSWERS`, where ANSWERS has a `y` or an `n` for each of the
+   version's questions. Repeat it, with the same ticket, until the reply `TICKET VERDICT` comes.
+
+| Verdict | What it means | What the phone does |
+|-|-|-|
+| `counted` | It's in the tally, on disk | Forgets the report |
+| `unsure` | It may or may not have been counted | Forgets it, as it does if no reply ever comes |
+| `unsaved`, `unpublished` | The server couldn't save it, or doesn't know the version | Tries later, with a new ticket |
+| `mismatched`, `reliable`, `invalid` | It has the wrong number of answers, a FLIP under 10, or another fault | Forgets it |
+
+Anything else gets no reply. Flipping makes each answer deniable, but many answers together still say
+something about a route, and they travel unencrypted. So a long questionnaire calls for a higher FLIP.
+
+## What's proved
+- Counting a report adds exactly its answers to the tally for its own version and flip probability,
+  and changes no other. It's counted just when its version is published and has that many questions.
+- No tally can have a flip probability under 10%.
+- Publishing never changes a version that has reports.
+- A used ticket never becomes usable again, and one from another run of the server is never usable.
+- A question's corrected count is the sum of its tallies, each corrected with its own flip
+  probability, and that correction turns the expected number of yeses back into the true count.
+- A version that doesn't ask a question adds nothing to its count, or to its number of reports.
+- Two places are too close to call exactly when their ranges overlap. So if the true shares are in
+  their ranges, every other call is right.
+- The code that handles phones can store or log only through two functions, and neither takes an
+  address or a ticket.
+
+After every change, the server also checks that no count has gone down and that no version with
+reports has different questions. Nothing is saved if that fails.
+
+## What's only tested
+- Turning a corrected count into a percentage and a range, and that the ranges hold 19 times in 20.
+- That the collector checks each report's ticket and gives the right verdict, so that a report counts
+  at most once and a confirmed one is kept, through crashes, power failures and a bad disk.
+- That the store's files have only the latest tallies once a report is confirmed. If the disk is
+  failing, earlier ones stay until it recovers. Freed disk blocks aren't wiped, so encrypt the disk.
+- Signing in, both protocols' parsing, the table's layout, and that no UDP reply is longer than its
+  request.
