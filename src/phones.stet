@@ -82,9 +82,7 @@ fn Collector.finish_batch(edit self) {
 
 // Counts the reports in one change, and returns their verdicts once that's on disk.
 fn save(reports: [Report]) -> List<Verdict> {
-  outcomes = database.change(rules.no_caller(), (state, _) => {
-    reports.map(report => state.count(report))
-  }) catch e {
+  outcomes = database.change(rules.no_caller(), (state, _) => state.count_all(reports)) catch e {
     Log.line("can't save the tallies: {e}")
     return List.filled(reports.size, if e.had_no_effect() { :unsaved } else { :unsure })
   }

@@ -47,12 +47,22 @@ pub fn Questionnaire.count(edit self, flip: Flip, answers: [Bool]) {
   require answers.size == @questions.size
 
   claim @is_one_report_after(old self, flip, answers)
+  claim @keeps_answers_of(old self)
 
   @tallies.get_or_insert_by(flip, () => Tally(answers.size)).add(answers)
 }
 
+// Whether this asks the same questions as `before`, and has all of its answers in the same tallies.
+pub spec fn Questionnaire.keeps_answers_of(self, before: Questionnaire) -> Bool {
+  @questions == before.questions and every flip, earlier in before.tallies {
+    @tallies.get(flip) is some(counts) and counts.keeps_answers_of(earlier)
+  }
+}
+
 // Returns whether counting more reports could have turned `before` into this.
 pub fn Questionnaire.follows(self, before: Questionnaire) -> Bool {
+  claim result == @keeps_answers_of(before)
+
   @questions == before.questions
     and before.tallies.all((flip, earlier) => @tallies.get(flip)?.follows(earlier) else false)
 }

@@ -32,7 +32,8 @@ pub State is saved_state.Stored {
       not was.has_reports() or (later is some(now) and now.follows(was))
     })
 
-    tx.guard_rule("a version with reports keeps its questions and its counts", only_counts)
+    kept = tx.keeps_rule("a version with reports keeps its questions and its counts", only_counts)
+    proved require kept
   }
 }
 
@@ -92,4 +93,27 @@ pub fn State.count(edit self, report: Report) -> Outcome {
   if report.answers.size != question_count { return :mismatched }
   _ = @versions.update(report.version, row => row.count(report.flip, report.answers))
   :counted
+}
+
+// Counts each report in turn, and returns their outcomes in the same order.
+pub fn State.count_all(edit self, reports: [Report]) -> List<Outcome> {
+  claim @keeps_answers_of(old self)
+
+  var outcomes = List<Outcome>()
+  for report in reports {
+    invariant @keeps_answers_of(old self)
+
+    outcomes.push(@count(report))
+  }
+
+  outcomes
+}
+
+spec fn State.keeps_answers_of(self, before: State) -> Bool {
+  @versions.has_same_origin(before.versions) and every version: Version {
+    match before.versions.row(version) {
+      some(was) => @versions.row(version) is some(now) and now.keeps_answers_of(was)
+      none => @versions.row(version) is none
+    }
+  }
 }

@@ -46,8 +46,17 @@ pub fn Tally.add(edit self, answers: [Bool]) {
   }
 }
 
+// Whether this has at least as many yeses as `before`, and as many noes, for each question.
+pub spec fn Tally.keeps_answers_of(self, before: Tally) -> Bool {
+  @yeses.size == before.yeses.size and every i, count in @yeses {
+    count >= before.yeses[i] and @reports - count >= before.reports - before.yeses[i]
+  }
+}
+
 // Returns whether counting more reports could have turned `before` into this.
 pub fn Tally.follows(self, before: Tally) -> Bool {
+  claim result == @keeps_answers_of(before)
+
   if @yeses.size != before.yeses.size { return false }
   for i, count in @yeses {
     if not (0 <= count - before.yeses[i] <= @reports - before.reports) { return false }
