@@ -73,12 +73,13 @@ pub data Report { version: Version, flip: Flip, answers: List<Bool> }
 // `mismatched` means that the version has a different number of questions.
 pub type Outcome = counted | unpublished | mismatched
 
-pub fn State.count(edit self, report: Report) -> Outcome {
-  claim result == match (old @versions).row(report.version) {
-    some(was) => if was.questions.size == report.answers.size { :counted } else { :mismatched }
-    none => :unpublished
-  }
+pub spec fn State.outcome_for(self, report: Report) -> Outcome {
+  published = @versions.row(report.version) else return :unpublished
+  if published.questions.size == report.answers.size { :counted } else { :mismatched }
+}
 
+fn State.count(edit self, report: Report) -> Outcome {
+  claim result == (old self).outcome_for(report)
   claim if result is :counted {
     (old @versions).row(report.version) is some(was)
       and @versions.row(report.version) is some(now)
@@ -97,10 +98,16 @@ pub fn State.count(edit self, report: Report) -> Outcome {
 
 // Counts each report in turn, and returns their outcomes in the same order.
 pub fn State.count_all(edit self, reports: [Report]) -> List<Outcome> {
+  claim result.size == reports.size
+  claim every i, report in reports { result[i] == (old self).outcome_for(report) }
+  claim @is_exactly_after(old self, reports)
   claim @keeps_answers_of(old self)
 
   var outcomes = List<Outcome>()
-  for report in reports {
+  for done, report in reports {
+    invariant outcomes.size == done
+    invariant every i in 0..done { outcomes[i] == (old self).outcome_for(reports[i]) }
+    invariant @is_exactly_after(old self, reports[..done])
     invariant @keeps_answers_of(old self)
 
     outcomes.push(@count(report))
@@ -116,4 +123,34 @@ spec fn State.keeps_answers_of(self, before: State) -> Bool {
       none => @versions.row(version) is none
     }
   }
+}
+
+// Whether each tally has grown by just those of `reports` that belong in it.
+spec fn State.is_exactly_after(self, before: State, reports: [Report]) -> Bool {
+  every version: Version {
+    every flip: Flip {
+      @reports_in(version, flip)
+          == before.reports_in(version, flip)
+            + reports.count(report => before.belongs(report, version, flip))
+        and every position: Size {
+          @yeses_in(version, flip, position)
+            == before.yeses_in(version, flip, position) + reports.count(
+              report => before.belongs(report, version, flip)
+                and report.answers.get(position) == true
+            )
+        }
+    }
+  }
+}
+
+spec fn State.belongs(self, report: Report, version: Version, flip: Flip) -> Bool {
+  report.version == version and report.flip == flip and @outcome_for(report) is :counted
+}
+
+spec fn State.reports_in(self, version: Version, flip: Flip) -> Int {
+  @versions.row(version)?.tallies.get(flip)?.reports else 0
+}
+
+spec fn State.yeses_in(self, version: Version, flip: Flip, position: Size) -> Int {
+  @versions.row(version)?.tallies.get(flip)?.yeses.get(position) else 0
 }

@@ -44,6 +44,20 @@ test "reports are grouped by version and by flip probability" {
   expect state.counts(2, 10) == "none"
 }
 
+test "a batch's outcomes are in its order, and a refused report doesn't affect the others" {
+  var state = State {}
+  state.publish(1, numbered_trails(0, 2))
+  outcomes = state.count_all([
+    Report { version: 1, flip: 25, answers: [true] },
+    Report { version: 1, flip: 25, answers: [true, false] },
+    Report { version: 2, flip: 25, answers: [true, true] },
+    Report { version: 1, flip: 25, answers: [true, false] },
+  ])
+
+  expect outcomes == [:mismatched, :counted, :unpublished, :counted]
+  expect state.counts(1, 25) == "[2, 0] of 2"
+}
+
 test "a version's questions are fixed by its first report" {
   var state = State {}
   state.publish(1, numbered_trails(0, 1))
