@@ -1,4 +1,5 @@
 // These tests run the real main on a simulated network, disk and clock.
+import net
 import tasks
 import server/scenarios {
   checkpoint, kill, send_sigterm, udp_connect_to, wait, power_loss, set_disk_fault, start,
@@ -203,6 +204,76 @@ test "phones that report at once each get their own verdict, and copies count on
     }
 
     expect ask("tallies 1") == "ok 1\nflip 25 reports 2 yeses 2 1"
+  })
+}
+
+// Returns another ticket of the same run and period, as if it had been issued with that number.
+fn renumbered(ticket: Str, number: Int) -> Text { "{ticket[..24]}{u64(number).hex(16)}" }
+
+// Sends datagrams at 100 a millisecond, and doesn't wait for their replies.
+fn flood(datagrams: [Text]) {
+  :ok(socket) = Udp.connect("127.0.0.1", 8091) else panic("the server is listening")
+  for burst in datagrams.chunks(100) {
+    for datagram in burst { expect Udp.write(socket, datagram) is :sent }
+    _ = tasks.sleep(1ms)
+  }
+}
+
+test "a full batch is saved early, and the reports on both sides of its end each count once" {
+  with_survey(() => {
+    issued = get_ticket()
+    wait(1s)
+    reports = ["1 25 yn", "9 25 yn", "1 25 y"]
+    verdicts = ["counted", "unpublished", "mismatched"]
+
+    // The flood and the first three phones make 10,000 datagrams. The last phone's is a copy.
+    numbers = [9_997, 9_998, 9_999, 10_000, 10_001, 10_002, 9_999]
+    began = Clock.monotonic()
+    flood(List.filled_by(9_997, i => "report {renumbered(issued, i)} {reports[i % 3]}"))
+    waits = tasks.map_index(numbers.size, i => {
+      _ = tasks.sleep(1ms * i)
+      number = numbers[i]
+      verdict = send_report(renumbered(issued, number), reports[number % 3], phone: "phone-{i}")
+      expect verdict == verdicts[number % 3]
+      Clock.monotonic() - began
+    })
+
+    expect waits.map(waited => waited < 200ms) == [true, true, true, false, false, false, true]
+    for number in [0, 1, 2, 9_994, 9_995, 9_996] {
+      expect send_report(renumbered(issued, number), "1 25 yy") == verdicts[number % 3]
+    }
+
+    expect ask("tallies 1") == "ok 1\nflip 25 reports 3335 yeses 3335 0"
+  })
+}
+
+test "a report that's waiting as its ticket's last period ends is confirmed, and counts once" {
+  with_survey(() => {
+    ticket = get_ticket()
+    wait(5m)
+    period_ends = Clock.monotonic() + 5m
+    _ = get_ticket()  // This begins the ticket's second period.
+    set_disk_fault(:slow(1s))
+
+    // A copy and another phone's hello come after the end, as the batch is gathered or is saved.
+    (delay, expected_for_copy) = each((150ms, ""), (500ms, "unsure"))
+    wait(period_ends - 100ms - Clock.monotonic())
+    (verdict, copy_verdict, next_ticket) = tasks.all(
+      () => send_report(ticket, "1 25 yn"),
+      () => {
+        _ = tasks.sleep(delay)
+        send_report(ticket, "1 25 yn", phone: "same phone, new address")
+      },
+      () => {
+        _ = tasks.sleep(delay)
+        get_ticket("other phone")
+      },
+    )
+
+    expect verdict == "counted" and copy_verdict == expected_for_copy
+    expect send_report(ticket, "1 25 yn") == "unsure"
+    expect send_report(next_ticket, "1 25 ny") == "counted"
+    expect ask("tallies 1") == "ok 1\nflip 25 reports 2 yeses 1 1"
   })
 }
 

@@ -5,6 +5,7 @@ import contextlib
 import os
 import pathlib
 import random
+import select
 import socket
 import subprocess
 import sys
@@ -87,6 +88,34 @@ def check_survey():
         assert process.wait(10) == 0
 
 
+def send_together(reports):
+    """Sends reports fast enough to fill a batch, repeats any that get no reply, and returns their
+    verdicts in order. The tickets differ only in their last 16 digits, as the server's own do."""
+    with socket.socket(socket.AF_INET, socket.SOCK_DGRAM) as sock:
+        sock.connect(ADDRESS)
+        sock.settimeout(2)
+        issued = phone.exchange(sock, "hello".ljust(48), "ticket ")
+        tickets = [f"{issued[:24]}{number:016x}" for number in range(len(reports))]
+        datagrams = [("report %s %d %d %s" % (t, *r)).encode() for t, r in zip(tickets, reports)]
+        verdicts = {}
+        deadline = time.monotonic() + 90
+        while len(verdicts) < len(reports):
+            assert time.monotonic() < deadline, f"only {len(verdicts)} reports were answered"
+            for count, (ticket, datagram) in enumerate(zip(tickets, datagrams)):
+                if ticket not in verdicts:
+                    sock.send(datagram)
+                    if count % 50 == 0:
+                        receive_verdicts(sock, verdicts, 0.0002)
+            receive_verdicts(sock, verdicts, 1)
+        return [verdicts[ticket] for ticket in tickets]
+
+
+def receive_verdicts(sock, verdicts, patience):
+    while select.select([sock], [], [], patience)[0]:
+        ticket, verdict = sock.recv(100).decode().split()
+        assert verdicts.setdefault(ticket, verdict) == verdict, "a ticket got two verdicts"
+
+
 def check_largest():
     rng = random.Random(2)
     names = [f"trail:{i:064}" for i in range(2_000)]
@@ -103,11 +132,15 @@ def check_largest():
             assert phone.send_all(ADDRESS, reports) == {"counted": 8000}
         with timed("one more report"):
             assert phone.send(ADDRESS, 0, 25, "y" * 500) == "counted"
+        with timed("12,000 reports at once"):
+            refused = [(200, 25, "y" * 500), (0, 25, "y" * 499)] * 2_000
+            expected = ["unpublished", "mismatched"] * 2_000 + ["counted"] * 8_000
+            assert send_together(refused + reports) == expected
 
     with server("largest"):
         with timed("usage"):
             rows = [line.split() for line in ask("usage trails")[1:]]
-        assert len(rows) == 2_000 and sum(int(row[5]) for row in rows) == 8_001 * 500
+        assert len(rows) == 2_000 and sum(int(row[5]) for row in rows) == 16_001 * 500
         assert len(ask("versions")) == 200 and len(ask("tallies 199")) == 40
 
 
