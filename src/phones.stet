@@ -17,7 +17,17 @@ const save_timeout = 10s
 data Datagram { sender: net.Peer, bytes: List<u8> }
 data Waiting { sender: net.Peer, report: Report }
 
-type Collector { socket: read net.Socket, tickets: Tickets, batch: Map<Ticket, Waiting> = Map() }
+// `submitted` has the ticket of each report that has ever been passed to `save`.
+type Collector {
+  socket: read net.Socket,
+  tickets: Tickets,
+  batch: Map<Ticket, Waiting> = Map(),
+  submitted: ProofOnly<List<Ticket>> = proof_only([]),
+}
+  // No ticket's report is counted twice.
+  claim @submitted.all_distinct(ticket => ticket)
+  claim every ticket in @submitted { @tickets.is_spent(ticket) }
+  claim every ticket, _ in @batch { @tickets.verdict(ticket) is none }
 
 // Serves phones until it's canceled, or the socket fails.
 pub fn collect(socket: net.Socket) {
@@ -27,8 +37,14 @@ pub fn collect(socket: net.Socket) {
   claim never uses Stdout
   claim never uses files except [saved_state.Store]
 
+  claim never uses save except [Collector.finish_batch]
+  claim never uses datagrams.report_reply except [Collector.tell]
+  claim before Tickets.new(run, _) { last random_u64 returned run and not Tickets.new called }
+
   var collector = Collector { socket, tickets: Tickets(random_u64(), Clock.monotonic()) }
   while receive(socket) is some(first) {
+    invariant collector.batch.is_empty()
+
     // This comes between batches, so that no ticket expires while its report is waiting.
     collector.tickets.advance(Clock.monotonic())
 
@@ -53,12 +69,36 @@ fn receive(socket: net.Socket) -> Datagram? {
 // A phone that gets no reply asks again, so one that can't be sent needs no handling.
 fn Collector.reply(self, sender: net.Peer, text: Str) { _ = Udp.reply(@socket, sender, text) }
 
+fn Collector.tell(self, sender: net.Peer, ticket: Ticket, verdict: Verdict) {
+  // A phone is only ever told what's on record for its ticket.
+  proved require @tickets.verdict(ticket) == verdict
+
+  @reply(sender, datagrams.report_reply(ticket, verdict))
+}
+
 fn Collector.handle(edit self, datagram: Datagram) {
+  // A report joins the batch just when its ticket is good, and no copy of it is there already.
+  claim match datagrams.parse(datagram.bytes) {
+    some(:report(ticket, report)) if (old self).is_unused(ticket) => @batch.get(ticket)
+        == Waiting { sender: datagram.sender, report }
+      and every other: Ticket {
+        other == ticket or @batch.get(other) == (old @batch).get(other)
+      }
+    else => identical(@batch, old @batch)
+  }
+
+  // Only saving a batch can confirm a report.
+  claim every ticket: Ticket {
+    (@tickets.verdict(ticket) == :counted) == ((old @tickets).verdict(ticket) == :counted)
+  }
+
+  claim before Collector.reply(_, receiver, _) { receiver == datagram.sender }
+
   sender = datagram.sender
   match datagrams.parse(datagram.bytes) else return {
     :hello => @reply(sender, datagrams.hello_reply(@tickets.issue(random_u64())))
     :report(ticket, _) | :bad_report(ticket, _) if @tickets.verdict(ticket) is some(verdict) =>
-      @reply(sender, datagrams.report_reply(ticket, verdict))
+      @tell(sender, ticket, verdict)
 
     // The first copy's reply is on its way.
     :report(ticket, _) | :bad_report(ticket, _) if @batch.has(ticket) => {}
@@ -67,21 +107,46 @@ fn Collector.handle(edit self, datagram: Datagram) {
   }
 }
 
+spec fn Collector.is_unused(self, ticket: Ticket) -> Bool {
+  @tickets.verdict(ticket) is none and not @batch.has(ticket)
+}
+
 fn Collector.settle(edit self, ticket: Ticket, sender: net.Peer, verdict: Verdict) {
+  proved require @is_unused(ticket)
+
   @tickets.record(ticket, verdict)
-  @reply(sender, datagrams.report_reply(ticket, verdict))
+  @tell(sender, ticket, verdict)
 }
 
 fn Collector.finish_batch(edit self) {
+  spec waited = (old @batch).entry_list()
+  claim @batch.is_empty() and @submitted == old @submitted + (old @batch).keys()
+  claim save.calls.size <= 1
+  claim before save(reports) { reports == waited.map(entry => entry.value.report) }
+
+  // Each ticket gets the verdict of its own report, which is sent to its own phone.
+  claim waited.is_empty() or any save(_) returned verdicts {
+    every i, entry in waited { @tickets.verdict(entry.key) == verdicts.get(i) }
+  }
+
+  claim before Collector.tell(_, receiver, ticket, verdict) {
+    (old @batch).get(ticket)?.sender == receiver and (verdict != :counted or erase_history called)
+  }
+
+  claim if succeeds { Collector.tell.calls.size == waited.size }
+
   if @batch.is_empty() { return }
   batch = replace(edit @batch, Map())
   verdicts = save(batch.map((_, waiting) => waiting.report))
   if verdicts.any(verdict => verdict is :counted | :unsure) { erase_history() }
   for i, entry in batch.entry_list() { @settle(entry.key, entry.value.sender, verdicts[i]) }
+  @submitted = proof_only(@submitted + batch.keys())
 }
 
 // Counts the reports in one change, and returns their verdicts once that's on disk.
 fn save(reports: [Report]) -> List<Verdict> {
+  claim result.size == reports.size
+
   outcomes = database.change(rules.no_caller(), (state, _) => state.count_all(reports)) catch e {
     Log.line("can't save the tallies: {e}")
     return List.filled(reports.size, if e.had_no_effect() { :unsaved } else { :unsure })

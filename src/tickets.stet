@@ -60,6 +60,11 @@ pub fn Tickets.verdict(self, ticket: Ticket) -> Verdict? {
   }
 }
 
+// Whether the ticket is refused from now on. One from a period that's still to come isn't.
+pub spec fn Tickets.is_spent(self, ticket: Ticket) -> Bool {
+  @verdict(ticket) is not none and (ticket.run != @run or ticket.period <= @period)
+}
+
 pub fn Tickets.record(edit self, ticket: Ticket, verdict: Verdict) {
   require @verdict(ticket) is none
 
