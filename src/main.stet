@@ -9,9 +9,14 @@ import tasks
 import server/config
 import server/listener
 import server/saved_state
+import ./commands
 import ./phones
 import ./rangers
 import ./state { database, erase_history, store_options }
+
+// Reports are counted only by the collector, and nothing but it and publishing changes the store.
+claim never uses state.State.count_all except [phones.collect]
+claim never uses saved_state.Database.change except [phones.save, commands.publish]
 
 data Options is cli.Cli {
   phones: net.Address,   // where phones send reports, by UDP

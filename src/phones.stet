@@ -1,11 +1,12 @@
 // Collects reports over UDP, and saves them in batches. A sender's address is held only until it
 // has its reply, and the store is given nothing but the reports.
+import error
 import net
 import tasks
 import server/rules
 import server/saved_state
 import ./datagrams
-import ./state { Report, database, erase_history }
+import ./state { Outcome, Report, State, database, erase_history }
 import ./tickets { Ticket, Tickets, Verdict }
 
 // A batch is saved after this long, or once it has had this many datagrams.
@@ -31,9 +32,9 @@ type Collector {
 
 // Serves phones until it's canceled, or the socket fails.
 pub fn collect(socket: net.Socket) {
-  // Only these two can store or log anything, and neither is given a sender or a ticket.
+  // Nothing that can store is given a sender or a ticket, and our own logging isn't given a report.
   claim never uses saved_state.Store except [save, erase_history]
-  claim never uses Log except [save, erase_history]
+  claim never uses Log except [give_up, erase_history, saved_state.Database.change]
   claim never uses Stdout
   claim never uses files except [saved_state.Store]
 
@@ -146,10 +147,26 @@ fn Collector.finish_batch(edit self) {
 // Counts the reports in one change, and returns their verdicts once that's on disk.
 fn save(reports: [Report]) -> List<Verdict> {
   claim result.size == reports.size
+  claim saved_state.Database.change.calls.size <= 1
 
-  outcomes = database.change(rules.no_caller(), (state, _) => state.count_all(reports)) catch e {
-    Log.line("can't save the tallies: {e}")
-    return List.filled(reports.size, if e.had_no_effect() { :unsaved } else { :unsure })
+  // If the change was saved, each verdict is its own report's outcome.
+  claim every saved_state.Database<State>.change<List<Outcome>>(_, _) returned outcomes {
+    result.size == outcomes.size and every i, verdict in result { verdict.name == outcomes[i].name }
+  }
+
+  // Otherwise they're all the failure's.
+  claim saved_state.Database.change returned _ or any give_up(_) returned given {
+    every verdict in result { verdict == given }
+  }
+
+  outcomes = database.change(rules.no_caller(), (state, _) => {
+    claim state.is_exactly_after(old state, reports)
+    claim result.size == reports.size
+    claim every i, report in reports { result[i] == (old state).outcome_for(report) }
+
+    state.count_all(reports)
+  }) catch e {
+    return List.filled(reports.size, give_up(e))
   }
 
   outcomes.map(outcome => match outcome {
@@ -157,4 +174,14 @@ fn save(reports: [Report]) -> List<Verdict> {
     :unpublished => :unpublished
     :mismatched => :mismatched
   })
+}
+
+// Logs why a batch wasn't saved, and returns the verdict for all of its reports.
+fn give_up(failure: error.Error) -> Verdict {
+  // A phone that's told `unsaved` sends its report again, so that mustn't have been counted.
+  claim result is :unsaved | :unsure
+  claim (result is :unsaved) == failure.had_no_effect()
+
+  Log.line("can't save the tallies: {failure}")
+  if failure.had_no_effect() { :unsaved } else { :unsure }
 }

@@ -159,7 +159,7 @@ spec fn State.keeps_answers_of(self, before: State) -> Bool {
 }
 
 // Whether each tally has grown by just those of `reports` that belong in it.
-spec fn State.is_exactly_after(self, before: State, reports: [Report]) -> Bool {
+pub spec fn State.is_exactly_after(self, before: State, reports: [Report]) -> Bool {
   every version: Version {
     every flip: Flip {
       @reports_in(version, flip)
