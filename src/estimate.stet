@@ -19,8 +19,8 @@ pub data Estimate { low: Share, share: Share, high: Share, reports: Int } where 
 
 // What the tallies say about one question. `users` is the corrected number of yeses, which noise
 // can take below zero or above `reports`. `spread` adds up the square of how far each report could
-// move `users`, in visitors.
-data Evidence { reports: Int = 0, users: i128 = 0, spread: F64 = 0.0 }
+// move `users`, and is in millionths too.
+data Evidence { reports: Size = 0, users: i128 = 0, spread: i128 = 0 }
 
 spec fn corrected_users(flip: Flip, reports: Int, yeses: Int) -> Int {
   (100 * yeses - flip * reports) * visitor / (100 - 2 * flip)
@@ -46,12 +46,29 @@ spec fn users_of(asked: Question, version: Questionnaire) -> Int {
   })
 }
 
+// Changing one answer moves a corrected count by 1 / (1 - 2p). This is its square, rounded up.
+spec fn squared_reach(flip: Flip) -> Int {
+  (100 * 100 * visitor).ceil_div((100 - 2 * flip) * (100 - 2 * flip))
+}
+
+// The spread doesn't understate how far a report can move the count.
+pub proof fn reach_covers_an_answer(flip: Flip) {
+  spec reach = corrected_users(flip, 1, 1) - corrected_users(flip, 1, 0)
+  claim reach * reach <= squared_reach(flip) * visitor by { cases flip }
+}
+
+spec fn spread_of(asked: Question, version: Questionnaire) -> Int {
+  if not version.questions.has(asked) { return 0 }
+  version.tallies.entry_list().sum(entry => entry.value.reports * squared_reach(entry.key))
+}
+
 // Each tally is corrected by itself, and then they're added, so that every visitor has the same
 // weight. Favoring the less noisy tallies would give narrower ranges, but wrong ones if visitors
 // who flip more, or have another version, go to different places.
 fn gather(asked: Question, versions: [Questionnaire]) -> Evidence {
   claim result.reports == versions.sum(version => reports_about(asked, version))
   claim result.users == versions.sum(version => users_of(asked, version))
+  claim result.spread == versions.sum(version => spread_of(asked, version))
 
   var evidence = Evidence {}
   for version in versions { evidence.add_version(asked, version) }
@@ -61,6 +78,7 @@ fn gather(asked: Question, versions: [Questionnaire]) -> Evidence {
 fn Evidence.add_version(edit self, asked: Question, version: Questionnaire) {
   claim @reports == old @reports + reports_about(asked, version)
   claim @users == old @users + users_of(asked, version)
+  claim @spread == old @spread + spread_of(asked, version)
   claim if not version.questions.has(asked) { identical(self, old self) }
 
   position = version.questions.find(asked) else return
@@ -68,10 +86,12 @@ fn Evidence.add_version(edit self, asked: Question, version: Questionnaire) {
 }
 
 fn Evidence.add_tally(edit self, flip: Flip, reports: Size, yeses: Size) {
+  claim @spread == old @spread + reports * squared_reach(flip)
+
   signal = 100 - 2 * flip  // This is 1 - 2p, as a percentage.
   @reports += reports
   @users += (i128(yeses) * 100 - i128(reports) * flip) * visitor / signal
-  @spread += F64(reports) * (100.0 / F64(signal)).powi(2)
+  @spread += i128(reports) * (10_000 * visitor).ceil_div(signal * signal)
 }
 
 // Estimates the share of visitors who used a trail or a page, among those whose guide asked about
@@ -94,7 +114,8 @@ fn Evidence.estimate(self, list_size: Size) -> Estimate? {
 
   // This is Hoeffding's bound, which holds for any number of reports and any mix of tallies. It
   // covers both the flips and the chance of which visitors happened to report.
-  margin = ((2.0 * F64(list_size) / risk).ln() * @spread / 2.0).sqrt() / F64(@reports) * 1_000.0
+  margin = ((2.0 * F64(list_size) / risk).ln() * F64(@spread) / F64(visitor) / 2.0).sqrt()
+    / F64(@reports) * 1_000.0
   Estimate {
     low: (share - margin).floor().to_int_clamped(0, 1_000),
     share: share.round().to_int_clamped(0, 1_000),

@@ -30,6 +30,16 @@ test "each tally is corrected with its own flip probability, and weighted by its
   expect of(rim, [rim_version([(10, 300, 270)]), rim_version([(40, 100, 40)])], 1)?.share == 750
 }
 
+test "each tally widens the range with its own flip probability" {
+  // The margin is sqrt(ln(40) / 2 * (3000 / 0.8^2 + 1000 / 0.2^2)) / 4000 = 5.85%. With the mean
+  // flip probability it would be 3.30%.
+  bold = (Flip(10), 3_000, 1_500)
+  shy = (Flip(40), 1_000, 500)
+  expected = Estimate { low: 441, share: 500, high: 559, reports: 4_000 }
+  expect of(rim, [rim_version([bold, shy])], 1) == expected
+  expect of(rim, [rim_version([shy]), rim_version([bold])], 1) == expected
+}
+
 test "a question is followed by its name, and a guide without it has no effect" {
   var newer = Questionnaire([falls, rim])
   for i in 0..100 { newer.count(25, [i < 75, i < 25]) }
