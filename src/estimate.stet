@@ -100,26 +100,78 @@ fn Evidence.add_tally(edit self, flip: Flip, reports: Size, yeses: Size) {
 pub fn of(asked: Question, versions: [Questionnaire], list_size: Size) -> Estimate? {
   require list_size > 0
 
-  claim (result?.reports else 0) == versions.sum(version => reports_about(asked, version))
+  spec reports = versions.sum(version => reports_about(asked, version))
+  spec users = versions.sum(version => users_of(asked, version))
+  spec spread = versions.sum(version => spread_of(asked, version))
+  claim (result is none) == (reports == 0)
+  claim if result is some(found) { found.follows_from(reports, users, spread, list_size) }
 
   gather(asked, versions).estimate(list_size)
 }
 
+// The share is the corrected count's, to the nearest tenth of a percent. Each end of the range is
+// the first share that's too far from it to be likely, or else 0 or 100%.
+spec fn Estimate.follows_from(
+  self,
+  reports: Int,
+  users: Int,
+  spread: Int,
+  list_size: Size,
+) -> Bool {
+  tenth = reports * 1_000
+  center = min(max(users, 0), 1_000 * tenth)
+  limit = caution(list_size) * spread
+  @reports == reports
+    and -tenth <= 2 * (@share * tenth - center) <= tenth
+    and (@low == 0 or is_unlikely(center - @low * tenth, limit))
+    and (@high == 1_000 or is_unlikely(@high * tenth - center, limit))
+    and every share in @low + 1..=@share { not is_unlikely(center - share * tenth, limit) }
+    and every share in @share..@high { not is_unlikely(share * tenth - center, limit) }
+}
+
+// This is Hoeffding's bound, which holds for any number of reports and any mix of tallies. It
+// covers both the flips and the chance of which visitors happened to report. The chance that a
+// corrected count is off by `error` in one direction is at most exp(-2 * error^2 / spread).
+spec fn is_unlikely(error: Int, limit: Int) -> Bool { error >= 0 and 2 * error * error >= limit }
+
+// Returns the exponent, in millionths, that shares the risk among both ends of every range.
+fn caution(list_size: Size) -> Int {
+  ((2.0 * F64(list_size) / risk).ln() * 1e6).ceil().to_int() else panic("the list isn't empty")
+}
+
 fn Evidence.estimate(self, list_size: Size) -> Estimate? {
+  claim (result is none) == (@reports == 0)
+  claim if result is some(found) { found.follows_from(@reports, @users, @spread, list_size) }
+
   if @reports == 0 { return none }
 
   // The true share is from 0 to 100%, so this clamp can only bring an estimate closer to it.
-  tenths = F64(@users) / F64(visitor) / F64(@reports) * 1_000.0
-  share = tenths.clamp(0.0, 1_000.0)
+  everyone = i128(@reports) * visitor
+  center = @users.clamp(0, everyone)
+  tenth = everyone / 1_000
+  share = Share((center + tenth / 2) / tenth)
 
-  // This is Hoeffding's bound, which holds for any number of reports and any mix of tallies. It
-  // covers both the flips and the chance of which visitors happened to report.
-  margin = ((2.0 * F64(list_size) / risk).ln() * F64(@spread) / F64(visitor) / 2.0).sqrt()
-    / F64(@reports) * 1_000.0
-  Estimate {
-    low: (share - margin).floor().to_int_clamped(0, 1_000),
-    share: share.round().to_int_clamped(0, 1_000),
-    high: (share + margin).ceil().to_int_clamped(0, 1_000),
-    reports: @reports,
+  limit = @spread * caution(list_size)
+  var low = share, high = share
+  while low > 0 and not is_too_far(center - tenth * low, limit) {
+    invariant every nearer in low + 1..=share { not is_unlikely(center - nearer * tenth, limit) }
+
+    low -= 1
   }
+
+  while high < 1_000 and not is_too_far(tenth * high - center, limit) {
+    invariant every nearer in share..high { not is_unlikely(nearer * tenth - center, limit) }
+
+    high += 1
+  }
+
+  Estimate { low, share, high, reports: @reports }
+}
+
+fn is_too_far(error: i128, limit: i128) -> Bool {
+  claim result == is_unlikely(error, limit)
+
+  if error < 0 { return false }
+  twice_squared = error.checked_mul(2 * error) else return true
+  twice_squared >= limit
 }

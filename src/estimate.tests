@@ -86,3 +86,52 @@ test "in simulated surveys, the estimates center on the truth and 19 ranges in 2
   expect misses <= 10
   if group_size == 300 and truth == 500 { expect (total / 200 - truth).abs() <= 10 }
 }
+
+test "the caution keeps a list's risk just within 1 in 20, at every length that a list can have" {
+  for list_size in 1..=2_000 {
+    total_risk = 2.0 * F64(list_size) * (-F64(caution(list_size)) / 1e6).exp()
+    expect 0.049_999 <= total_risk <= 0.05
+  }
+}
+
+data Group { flip: Flip, yeses: u32, noes: u32 }
+
+// Returns the share and its margin in tenths of a percent, by the textbook's formulas in floats.
+fn plain_estimate(groups: [Group], list_size: Size) -> (F64, F64) {
+  var reports = 0.0, users = 0.0, spread = 0.0
+  for group in groups {
+    p = F64(group.flip) / 100.0
+    n = F64(group.yeses) + F64(group.noes)
+    reports += n
+    users += (F64(group.yeses) - n * p) / (1.0 - 2.0 * p)
+    spread += n / (1.0 - 2.0 * p).powi(2)
+  }
+
+  margin = ((40.0 * F64(list_size)).ln() * spread / 2.0).sqrt()
+  ((users / reports).clamp(0.0, 1.0) * 1_000.0, margin / reports * 1_000.0)
+}
+
+// Working in millionths can move a value by far less than `slack`, in tenths of a percent.
+test "an estimate is the textbook's, rounded" (groups: List<Group>, others: u8) {
+  var evidence = Evidence {}
+  for group in groups {
+    evidence.add_tally(group.flip, Int(group.yeses) + group.noes, group.yeses)
+  }
+
+  found = evidence.estimate(Int(others) + 1) else {
+    expect groups.all(group => group.yeses == 0 and group.noes == 0)
+    return
+  }
+
+  (share, margin) = plain_estimate(groups, Int(others) + 1)
+  slack = 0.01
+  expect (F64(found.share) - share).abs() <= 0.5 + slack
+  expect -slack <= max(share - margin, 0.0) - F64(found.low) <= 1.0 + slack
+  expect -slack <= F64(found.high) - min(share + margin, 1_000.0) <= 1.0 + slack
+}
+
+test "the most reports that a tally can hold still give an estimate" {
+  var evidence = Evidence {}
+  evidence.add_tally(each(10, 49), 1 << 56, 1 << 55)
+  expect evidence.estimate(2_000) == Estimate { low: 499, share: 500, high: 501, reports: 1 << 56 }
+}
