@@ -12,40 +12,92 @@ pub data Place { entry: Entry, too_close: List<Int> }
 pub data Ranking { places: List<Place>, unreported: List<Name> }
 
 pub fn of(kind: Kind, versions: [Questionnaire]) -> Ranking {
-  var questions = Set<Question>()
-  for version in versions {
-    questions.extend(version.questions.filter(asked => asked.kind == kind))
+  // Each question of this kind is listed once, and nothing else is.
+  claim every name: Name {
+    result.places.count(place => place.entry.name == name) + result.unreported.count_of(name)
+      == if is_asked(Question { kind, name }, versions) { 1 } else { 0 }
   }
 
+  // Each has its own estimate, from every version, with a range that allows for the list's length.
+  spec list_size = result.places.size + result.unreported.size
+  claim every place in result.places {
+    estimate.of(Question { kind, name: place.entry.name }, versions, list_size)
+      == place.entry.estimate
+  }
+
+  claim every name in result.unreported {
+    estimate.of(Question { kind, name }, versions, list_size) is none
+  }
+
+  claim is_in_order(result.places)
+  claim every_call_is_right(result.places) and makes_every_call(result.places)
+
+  names = names_asked(kind, versions)
   var entries = List<Entry>(), unreported = List<Name>()
-  for asked in questions.keys().sorted_by(asked => asked.name[..]) {
-    match estimate.of(asked, versions, questions.size) {
-      some(found) => entries.push(Entry { name: asked.name, estimate: found })
-      none => unreported.push(asked.name)
+  for done, name in names {
+    invariant entries.size + unreported.size == done
+    invariant every other: Name {
+      entries.count(entry => entry.name == other) + unreported.count_of(other)
+        == names[..done].count_of(other)
+    }
+
+    invariant every entry in entries {
+      estimate.of(Question { kind, name: entry.name }, versions, names.size) == entry.estimate
+    }
+
+    match estimate.of(Question { kind, name }, versions, names.size) {
+      some(found) => entries.push(Entry { name, estimate: found })
+      none => unreported.push(name)
     }
   }
 
   Ranking { places: rank(entries), unreported }
 }
 
+// Returns them in alphabetical order.
+fn names_asked(kind: Kind, versions: [Questionnaire]) -> List<Name> {
+  claim every name: Name {
+    result.count_of(name) == if is_asked(Question { kind, name }, versions) { 1 } else { 0 }
+  }
+
+  var names = Set<Name>()
+  for done, version in versions {
+    invariant every name: Name {
+      names.has(name) == is_asked(Question { kind, name }, versions[..done])
+    }
+
+    for position, asked in version.questions {
+      invariant every name: Name {
+        names.has(name)
+          == (is_asked(Question { kind, name }, versions[..done])
+            or version.questions[..position].has(Question { kind, name }))
+      }
+
+      if asked.kind == kind { names.add(asked.name) }
+    }
+  }
+
+  prove every name: Name {
+    names.keys().count_of(name) == if names.has(name) { 1 } else { 0 }
+  }
+
+  names.keys().sorted()
+}
+
+spec fn is_asked(asked: Question, versions: [Questionnaire]) -> Bool {
+  any version in versions { version.questions.has(asked) }
+}
+
 // Entries with the same share stay in the order that they were given.
 fn rank(entries: [Entry]) -> List<Place> {
   claim is_permutation(result.map(place => place.entry), entries)
-
-  // If the true shares are in their ranges, then every call that's made is right.
-  claim every i, upper in result {
-    every j in i + 1..result.size {
-      upper.too_close.has(j) and result[j].too_close.has(i)
-        or is_surely_ahead(upper.entry.estimate, result[j].entry.estimate)
-    }
+  claim every name: Name {
+    result.count(place => place.entry.name == name) == entries.count(entry => entry.name == name)
   }
 
-  // Every call that the ranges allow is made.
-  claim every i, place in result {
-    every j in place.too_close {
-      0 <= j < result.size and j != i and overlap(place.entry.estimate, result[j].entry.estimate)
-    }
-  }
+  claim is_in_order(result)
+  claim every_call_is_right(result)
+  claim makes_every_call(result)
 
   ordered = entries.sorted_by(entry => -entry.estimate.share)
   List.filled_by(ordered.size, i => Place {
@@ -72,6 +124,31 @@ fn too_close_to(position: Size, entries: [Entry]) -> List<Int> {
   }
 
   positions
+}
+
+spec fn is_in_order(places: [Place]) -> Bool {
+  every i in 1..places.size {
+    places[i - 1].entry.estimate.share >= places[i].entry.estimate.share
+  }
+}
+
+// If the true shares are in their ranges, then every call that's made is right.
+spec fn every_call_is_right(places: [Place]) -> Bool {
+  every i, upper in places {
+    every j in i + 1..places.size {
+      upper.too_close.has(j) and places[j].too_close.has(i)
+        or is_surely_ahead(upper.entry.estimate, places[j].entry.estimate)
+    }
+  }
+}
+
+// Every call that the ranges allow is made.
+spec fn makes_every_call(places: [Place]) -> Bool {
+  every i, place in places {
+    every j in place.too_close {
+      0 <= j < places.size and j != i and overlap(place.entry.estimate, places[j].entry.estimate)
+    }
+  }
 }
 
 spec fn overlap(a: Estimate, b: Estimate) -> Bool { max(a.low, b.low) <= min(a.high, b.high) }
