@@ -5,7 +5,7 @@ import server/rules
 import ./question { Kind }
 import ./questionnaire { Questionnaire, Questions, Version, max_questions }
 import ./ranking
-import ./state { PublishRefusal, database }
+import ./state { PublishRefusal, State, database }
 import ./usage_table
 
 // Why a command wasn't carried out, in words for the ranger.
@@ -65,8 +65,23 @@ pub fn run(command: Command) -> List<Text> fails Refusal {
 // With many questions and versions this takes a while, and phones shouldn't have to wait for it.
 fn usage_lines(kind: Kind) -> List<Text> fails Refusal {
   saved = database.state()
-  cores.compute(() => usage_table.lines(kind, ranking.of(kind, saved.versions.all().values())))
+  cores.compute(() => usage_in(saved, kind))
     else fail Refusal { message: "the server is busy, so try later" }
+}
+
+fn usage_in(saved: State, kind: Kind) -> List<Text> {
+  // The table is of the kind that was asked for, and takes in every version once.
+  claim before ranking.of(ranked_kind, versions) {
+    ranked_kind == kind and identical(versions, saved.versions.entries().map(row => row.1))
+  }
+
+  claim before usage_table.lines(shown_kind, shown) {
+    shown_kind == kind and last ranking.of returned ranked and identical(shown, ranked)
+  }
+
+  claim usage_table.lines returned result
+
+  usage_table.lines(kind, ranking.of(kind, saved.versions.all().values()))
 }
 
 fn tally_lines(published: Questionnaire) -> List<Text> {

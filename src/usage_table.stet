@@ -35,14 +35,38 @@ expect percent(0) == "0.0%" and percent(305) == "30.5%" and percent(1_000) == "1
 // Writes rising positions as places, which start from 1, with neighbors joined into runs.
 fn place_list(positions: [Int]) -> Text {
   if positions.is_empty() { return "none" }
-  var runs = List<Text>(), start = 0
-  for i, position in positions {
-    if positions.get(i + 1) == position + 1 { continue }
-    runs.push(if i == start { "{position + 1}" } else { "{positions[start] + 1}-{position + 1}" })
-    start = i + 1
+  runs_of(positions)
+    .map(run => if run.first == run.last {
+      "{run.first + 1}"
+    } else {
+      "{run.first + 1}-{run.last + 1}"
+    })
+    .join(",")
+}
+
+data Run { first: Int, last: Int }
+
+fn runs_of(positions: [Int]) -> List<Run> {
+  // No place that's too close to call is left out, and no other is taken in.
+  claim every position: Int { positions.has(position) == is_in_a_run(position, result) }
+
+  var runs = List<Run>()
+  for done, position in positions {
+    invariant every run in runs { run.first <= run.last }
+    invariant every other: Int { positions[..done].has(other) == is_in_a_run(other, runs) }
+
+    if edit runs.last() is some(run) and run.last + 1 == position {
+      run.last = position
+    } else {
+      runs.push(Run { first: position, last: position })
+    }
   }
 
-  runs.join(",")
+  runs
+}
+
+spec fn is_in_a_run(position: Int, runs: [Run]) -> Bool {
+  any run in runs { run.first <= position <= run.last }
 }
 
 expect place_list([]) == "none"
