@@ -68,3 +68,39 @@ pub fn Questionnaire.follows(self, before: Questionnaire) -> Bool {
 }
 
 pub fn parse_version(word: Str) -> Version? { Version.of(try word.parse_digits(10)) }
+
+// A stored row can't show which of two visitors said yes to a question, since it's just the same if
+// they trade their answers to it. Nothing calls this, and it's here to be proved.
+pub fn forgets_who_answered(
+  row: Questionnaire,
+  flip: Flip,
+  first: [Bool],
+  second: [Bool],
+  position: Size,
+) -> ProofOnly<Bool> fails nothing {
+  require first.size == row.questions.size, second.size == first.size, position < first.size
+
+  claim result
+
+  proof maps_go_by_entries()
+  var first_traded = copy first, second_traded = copy second
+  first_traded[position] = second[position]
+  second_traded[position] = first[position]
+
+  var actual = copy row, traded = copy row
+  actual.count(flip, first)
+  actual.count(flip, second)
+  traded.count(flip, first_traded)
+  traded.count(flip, second_traded)
+  prove actual.tallies.has(flip) and traded.tallies.has(flip)
+  prove actual.tallies[flip].reports == traded.tallies[flip].reports
+  prove every i in 0..first.size {
+    actual.tallies[flip].yeses[i] == traded.tallies[flip].yeses[i]
+  }
+
+  prove actual.tallies[flip].yeses == traded.tallies[flip].yeses
+  prove identical(actual.tallies[flip], traded.tallies[flip])
+  prove actual.tallies.keys() == traded.tallies.keys()
+  prove identical(actual.tallies, traded.tallies)
+  proof_only(identical(actual, traded))
+}

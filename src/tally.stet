@@ -7,6 +7,8 @@ pub const min_flip = 10
 // relied on, and at 50 it would say nothing at all.
 pub type Flip = Int where min_flip <= it <= 49
 
+claim every flip: Flip { flip >= 10 }  // README.md promises this, whatever the constant says.
+
 // `yeses` has a count for each question, of the reports that said yes to it.
 pub type Tally { pub readonly reports: Size = 0, pub readonly yeses: List<Size> }
   claim every count in @yeses { count <= @reports }
