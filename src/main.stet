@@ -18,6 +18,9 @@ import ./state { database, erase_history, store_options }
 claim never uses state.State.count_all except [phones.collect]
 claim never uses saved_state.Database.change except [phones.save, commands.publish]
 
+// Commands come only from a ranger's connection, which has to sign in first.
+claim never uses commands.run except [rangers.handle_connection]
+
 data Options is cli.Cli {
   phones: net.Address,   // where phones send reports, by UDP
   rangers: net.Address,  // where rangers connect, by TCP

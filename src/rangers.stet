@@ -21,6 +21,7 @@ pub const options: listener.Options = listener.Options {
 
 pub fn handle_connection(edit connection: listener.Connection, tokens: config.Tokens) {
   claim before respond(_) { sign_in(_, _) returned true }
+  claim never uses commands.run except [respond]
 
   if not sign_in(edit connection, tokens) { return }
   loop {
@@ -37,6 +38,10 @@ pub fn handle_connection(edit connection: listener.Connection, tokens: config.To
 
 // Reads the first line, and returns whether it's "login" and a ranger's token.
 fn sign_in(edit connection: listener.Connection, tokens: config.Tokens) -> Bool {
+  claim if succeeds and result {
+    auth_throttle.verify_token_text(_, _, tokens) returned :valid(_)
+  }
+
   line = connection.read_line(max_login_size).utf8_lossy()
   ["login", token] = line.words().list()[..] else {
     connection.send("error begin with login TOKEN\n")
