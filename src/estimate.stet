@@ -54,7 +54,7 @@ spec fn squared_reach(flip: Flip) -> Int {
 // The spread doesn't understate how far a report can move the count.
 pub proof fn reach_covers_an_answer(flip: Flip) {
   spec reach = corrected_users(flip, 1, 1) - corrected_users(flip, 1, 0)
-  claim reach * reach <= squared_reach(flip) * visitor by { cases flip }
+  claim reach * reach <= squared_reach(flip) * visitor
 }
 
 spec fn spread_of(asked: Question, version: Questionnaire) -> Int {

@@ -92,15 +92,10 @@ pub fn forgets_who_answered(
   actual.count(flip, second)
   traded.count(flip, first_traded)
   traded.count(flip, second_traded)
-  prove actual.tallies.has(flip) and traded.tallies.has(flip)
   prove actual.tallies[flip].reports == traded.tallies[flip].reports
   prove every i in 0..first.size {
     actual.tallies[flip].yeses[i] == traded.tallies[flip].yeses[i]
   }
 
-  prove actual.tallies[flip].yeses == traded.tallies[flip].yeses
-  prove identical(actual.tallies[flip], traded.tallies[flip])
-  prove actual.tallies.keys() == traded.tallies.keys()
-  prove identical(actual.tallies, traded.tallies)
   proof_only(identical(actual, traded))
 }

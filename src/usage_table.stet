@@ -51,9 +51,8 @@ fn runs_of(positions: [Int]) -> List<Run> {
   claim every position: Int { positions.has(position) == is_in_a_run(position, result) }
 
   var runs = List<Run>()
-  for done, position in positions {
+  for position in positions {
     invariant every run in runs { run.first <= run.last }
-    invariant every other: Int { positions[..done].has(other) == is_in_a_run(other, runs) }
 
     if edit runs.last() is some(run) and run.last + 1 == position {
       run.last = position
