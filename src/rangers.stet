@@ -38,8 +38,8 @@ pub fn handle_connection(edit connection: listener.Connection, tokens: config.To
 
 // Reads the first line, and returns whether it's "login" and a ranger's token.
 fn sign_in(edit connection: listener.Connection, tokens: config.Tokens) -> Bool {
-  claim if succeeds and result {
-    auth_throttle.verify_token_text(_, _, tokens) returned :valid(_)
+  claim if succeeds {
+    result == (auth_throttle.verify_token_text(_, _, tokens) returned :valid(_))
   }
 
   line = connection.read_line(max_login_size).utf8_lossy()

@@ -48,7 +48,13 @@ pub fn Tickets.new(run: u64, now: MonotonicTime) -> Tickets {
   Tickets { run, period_began: now }
 }
 
-pub fn Tickets.issue(self, number: u64) -> Ticket { Ticket { run: @run, period: @period, number } }
+pub fn Tickets.issue(self, number: u64) -> Ticket {
+  // A new ticket is good, unless its number has already been used in this period.
+  claim (@verdict(result) is none) == not @current.has(number)
+  claim result.period == @period and result.number == number
+
+  Ticket { run: @run, period: @period, number }
+}
 
 // Returns none if the ticket is still good for a report.
 pub fn Tickets.verdict(self, ticket: Ticket) -> Verdict? {
@@ -79,6 +85,17 @@ pub fn Tickets.record(edit self, ticket: Ticket, verdict: Verdict) {
 
 // Begins a new period if it's time to.
 pub fn Tickets.advance(edit self, now: MonotonicTime, limit: Size = max_remembered) {
+  // A ticket lasts through the next period, which is five minutes long unless there's a flood.
+  claim every ticket: Ticket {
+    ticket.period != old @period or @verdict(ticket) == (old self).verdict(ticket)
+  }
+
+  claim if now - old @period_began < 5m and old @current.size + old @previous.size < limit {
+    identical(self, old self)
+  }
+
+  claim @period_began == if @period == old @period { old @period_began } else { now }
+
   if now - @period_began < period_length and @current.size + @previous.size < limit { return }
   @previous = replace(edit @current, Map())
   @period += 1
