@@ -77,27 +77,62 @@ Anything else gets no reply. Flipping makes each answer deniable, but many answe
 something about a route, and they travel unencrypted. So a long questionnaire calls for a higher FLIP.
 
 ## What's proved
-- Counting a report adds exactly its answers to the tally for its own version and flip probability,
-  and changes no other. It's counted just when its version is published and has that many questions.
-- No tally can have a flip probability under 10%.
-- Publishing never changes a version that has reports.
-- A used ticket never becomes usable again, and one from another run of the server is never usable.
-- A question's corrected count is the sum of its tallies, each corrected with its own flip
-  probability, and that correction turns the expected number of yeses back into the true count.
-- A version that doesn't ask a question adds nothing to its count, or to its number of reports.
-- Two places are too close to call exactly when their ranges overlap. So if the true shares are in
-  their ranges, every other call is right.
-- The code that handles phones can store or log only through two functions, and neither takes an
-  address or a ticket.
+These hold for every input, unless the code panics first. They take the store's word that a change is
+saved whole or not at all, and the libraries' word for what they do.
 
-After every change, the server also checks that no count has gone down and that no version with
-reports has different questions. Nothing is saved if that fails.
+**Counting**
+- A batch adds exactly its reports' answers to the tallies for their own versions and flip
+  probabilities, and changes no other. A report is counted just when its version is published and has
+  that many questions.
+- A report joins a batch just when its ticket is good and no copy of it is waiting. No ticket's report
+  goes to the store twice. A used ticket never becomes usable again.
+- Each ticket in a batch gets the verdict of its own report, which is sent to the phone that sent it.
+  `counted` is only said once the store has confirmed it, and `unsaved` only if the store says that
+  nothing was saved.
+- A new ticket is good, unless its random number is already used. It lasts through the next period,
+  and a period lasts at least five minutes unless there's a flood.
+- A ticket from another run of the server is never usable. Runs are told apart by 64 random bits.
+- *These start from a datagram that's been parsed, and end at the verdict that's to be written.*
+
+**What's stored**
+- No change to the store lowers a count, or alters the questions of a version that has reports. The
+  server also checks this on every change, and saves nothing if it fails.
+- A list of questions is published just when it repeats what the version has, or else the version has
+  no reports and there's room. A refusal changes nothing, and no other version is ever affected.
+- No tally can have a flip probability under 10%.
+- If two visitors in one tally trade their answers to a question, the version's row is just the same.
+- The code that handles phones can store only through two functions, and neither takes an address or a
+  ticket. Its own logging is only of the store's failures. It asks for earlier tallies to be erased
+  before it confirms a report.
+- *These are about the rows, and not the bytes in the store's files.*
+
+**What rangers read**
+- A question's corrected count is the sum of its tallies, each corrected with its own flip
+  probability, to a millionth of a visitor. That correction turns the expected number of yeses back
+  into the true count.
+- Its share is that count over its reports, brought within 0 to 100%, to the nearest 0.1%.
+- Each tally widens the range by its own flip probability. Each end of the range is the first 0.1%
+  that Hoeffding's formula rules out, or else 0 or 100%. The logarithm in that formula is only tested.
+- A version that doesn't ask a question adds nothing to its count, its range or its number of reports.
+- A ranking has each trail or page once, with its own estimate from every stored version, and with
+  the highest share first. One is unranked just when it has no reports.
+- Two places are too close to call exactly when their ranges overlap. So if the true shares are in
+  their ranges, every other call is right. Joining places into runs, such as 2-5, loses and adds none.
+- A command runs only on a connection whose token the library has accepted.
+- *These end at the numbers. Writing them as text is only tested.*
 
 ## What's only tested
-- Turning a corrected count into a percentage and a range, and that the ranges hold 19 times in 20.
-- That the collector checks each report's ticket and gives the right verdict, so that a report counts
-  at most once and a confirmed one is kept, through crashes, power failures and a bad disk.
+- That the ranges hold 19 times in 20, in simulated surveys. Hoeffding's bound itself isn't proved
+  here. Its logarithm is tested for every length of table, and estimates are compared with the
+  textbook's formulas.
+- That the parts work together: every datagram that's received is handled, a command reaches the right
+  code, and a report counts at most once and a confirmed one is kept. That's tested through crashes,
+  power failures, a bad disk, a full batch and the end of a ticket's period, and against a plain list
+  of reports.
 - That the store's files have only the latest tallies once a report is confirmed. If the disk is
   failing, earlier ones stay until it recovers. Freed disk blocks aren't wiped, so encrypt the disk.
-- Signing in, both protocols' parsing, the table's layout, and that no UDP reply is longer than its
-  request.
+- Reading and writing both protocols, which includes refusing a repeated question or a FLIP under 10
+  with the right words, and that no UDP reply is longer than its request.
+- That the table's text reads back as its ranking, and that ties go by name.
+- That a wrong token is refused, and that a flood of reports doesn't grow the list of used tickets
+  without limit.
