@@ -102,8 +102,8 @@ saved whole or not at all, and the libraries' word for what they do.
 - No tally can have a flip probability under 10%.
 - If two visitors in one tally trade their answers to a question, the version's row is just the same.
 - The code that handles phones can store only through two functions, and neither takes an address or a
-  ticket. Its own logging is only of the store's failures. It asks for earlier tallies to be erased
-  before it confirms a report.
+  ticket. It writes to the log only in functions that aren't given a report either. It asks for
+  earlier tallies to be erased before it confirms a report.
 - *These are about the rows, and not the bytes in the store's files.*
 
 **What rangers read**
