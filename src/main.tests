@@ -480,6 +480,24 @@ test "once a report is confirmed, the disk has no earlier tally to subtract from
   })
 }
 
+test "while earlier tallies can't be erased, phones are told to try later" {
+  with_survey(() => {
+    // One sync is enough to save a change, and erasing takes more.
+    set_disk_fault(:error_after(1))
+    expect submit("1 25 yn") == "counted"
+    for _ in 0..3 {
+      set_disk_fault(:error_after(1))
+      expect submit("1 25 yy") == "unsaved"
+    }
+
+    expect ask("tallies 1") == "ok 1\nflip 25 reports 1 yeses 1 0"
+
+    set_disk_fault(:ok)
+    expect submit("1 25 yy") == "counted"
+    expect copies_of_tallies() == 1
+  })
+}
+
 test "whatever fails, earlier tallies are erased within a minute" {
   with_survey(() => {
     expect submit("1 25 ny") == "counted"
