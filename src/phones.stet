@@ -38,6 +38,10 @@ pub fn collect(socket: net.Socket) {
   claim never uses Stdout
   claim never uses files except [saved_state.Store]
 
+  // Visitors' answers can't pile up on the disk. A batch is saved only once all that came before
+  // it has been erased, whether that was in this run or an earlier one.
+  claim before save(_) { is_history_erased() }
+
   claim never uses save except [Collector.finish_batch]
   claim never uses datagrams.report_reply except [Collector.tell]
   claim before Tickets.new(run, _) { last random_u64 returned run and not Tickets.new called }
@@ -56,6 +60,13 @@ pub fn collect(socket: net.Socket) {
 
     // A shutdown doesn't lose the reports that have arrived.
     tasks.uncanceled(save_timeout, () => collector.finish_batch())
+  }
+}
+
+spec fn is_history_erased() -> Bool {
+  saved_state.Database.erase_removed_data returned _ and after save(_) returned verdicts {
+    not (verdicts.has(:counted) or verdicts.has(:unsure))
+      or saved_state.Database.erase_removed_data returned _
   }
 }
 
