@@ -29,6 +29,7 @@
 - Places with the same estimate are listed by name. A question with no reports comes last, unranked.
 - Reports are saved in batches, so a verdict takes about 200 ms. A copy that arrives meanwhile gets no
   reply of its own.
+- While earlier tallies can't be erased from the disk, every report is answered `unsaved`.
 - Every copy of a report gets its ticket's first verdict, or `unsure` once the ticket has expired.
 - Versions and tallies can't be removed or reset. To start afresh, use another data folder.
 - Any ranger may publish. A wrong token, an unknown command or ten idle minutes close the connection.

@@ -87,8 +87,8 @@ saved whole or not at all, and the libraries' word for what they do.
 - A report joins a batch just when its ticket is good and no copy of it is waiting. No ticket's report
   goes to the store twice. A used ticket never becomes usable again.
 - Each ticket in a batch gets the verdict of its own report, which is sent to the phone that sent it.
-  `counted` is only said once the store has confirmed it, and `unsaved` only if the store says that
-  nothing was saved.
+  `counted` is only said once the store has confirmed it, and `unsaved` only if the batch wasn't given
+  to the store, or the store says that nothing was saved.
 - A new ticket is good, unless its random number is already used. It lasts through the next period,
   and a period lasts at least five minutes unless there's a flood.
 - A ticket from another run of the server is never usable. Runs are told apart by 64 random bits.
@@ -102,8 +102,9 @@ saved whole or not at all, and the libraries' word for what they do.
 - No tally can have a flip probability under 10%.
 - If two visitors in one tally trade their answers to a question, the version's row is just the same.
 - The code that handles phones can store only through two functions, and neither takes an address or a
-  ticket. It writes to the log only in functions that aren't given a report either. It asks for
-  earlier tallies to be erased before it confirms a report.
+  ticket. It writes to the log only in functions that aren't given a report either.
+- After saving a batch, the server asks for earlier tallies to be erased before it confirms a report.
+  It saves no other batch until the store says that they have been.
 - *These are about the rows, and not the bytes in the store's files.*
 
 **What rangers read**
@@ -130,7 +131,8 @@ saved whole or not at all, and the libraries' word for what they do.
   power failures, a bad disk, a full batch and the end of a ticket's period, and against a plain list
   of reports.
 - That the store's files have only the latest tallies once a report is confirmed. If the disk is
-  failing, earlier ones stay until it recovers. Freed disk blocks aren't wiped, so encrypt the disk.
+  failing, the ones from just before the last batch stay until it recovers. Freed disk blocks aren't
+  wiped, so encrypt the disk.
 - Reading and writing both protocols, which includes refusing a repeated question or a FLIP under 10
   with the right words, and that no UDP reply is longer than its request.
 - That the table's text reads back as its ranking, and that ties go by name.

@@ -47,7 +47,7 @@ fn serve_rangers(address: net.Address, tokens: config.Tokens) {
 
 // Returns once the rangers' listener has shut down, and the last batch of reports has been saved.
 fn serve(options: Options, tokens: config.Tokens) {
-  erase_history()  // The last run may have been killed before it could.
+  _ = erase_history()  // The last run may have been killed before it could.
 
   _serving = serving.begin()
   socket = net.listen_udp(options.phones.host, options.phones.port)

@@ -482,6 +482,8 @@ test "once a report is confirmed, the disk has no earlier tally to subtract from
 
 test "while earlier tallies can't be erased, phones are told to try later" {
   with_survey(() => {
+    expect submit("1 25 nn") == "counted"
+
     // One sync is enough to save a change, and erasing takes more.
     set_disk_fault(:error_after(1))
     expect submit("1 25 yn") == "counted"
@@ -490,11 +492,30 @@ test "while earlier tallies can't be erased, phones are told to try later" {
       expect submit("1 25 yy") == "unsaved"
     }
 
-    expect ask("tallies 1") == "ok 1\nflip 25 reports 1 yeses 1 0"
+    expect ask("tallies 1") == "ok 1\nflip 25 reports 2 yeses 1 0"
 
     set_disk_fault(:ok)
+    if each(false, true) {
+      kill()
+      start([])
+      expect copies_of_tallies() == 1
+    }
+
     expect submit("1 25 yy") == "counted"
     expect copies_of_tallies() == 1
+  })
+}
+
+test "a disk that's too slow to finish erasing in time still takes reports" {
+  with_survey(() => {
+    expect submit("1 25 nn") == "counted"
+    set_disk_fault(:slow(2s))
+    for _ in 0..2 {
+      ticket = get_ticket()
+      _ = send_report(ticket, "1 25 yn")  // Its reply may be too late to be sent.
+      wait(30s)
+      expect send_report(ticket, "1 25 yn") == "counted"
+    }
   })
 }
 

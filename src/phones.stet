@@ -137,21 +137,44 @@ fn Collector.finish_batch(edit self) {
   claim before save(reports) { reports == waited.map(entry => entry.value.report) }
 
   // Each ticket gets the verdict of its own report, which is sent to its own phone.
-  claim waited.is_empty() or any save(_) returned verdicts {
-    every i, entry in waited { @tickets.verdict(entry.key) == verdicts.get(i) }
+  claim if save called {
+    any save(_) returned verdicts {
+      every i, entry in waited { @tickets.verdict(entry.key) == verdicts.get(i) }
+    }
+  } else {
+    every entry in waited { @tickets.verdict(entry.key) == :unsaved }
   }
 
   claim before Collector.tell(_, receiver, ticket, verdict) {
-    (old @batch).get(ticket)?.sender == receiver and (verdict != :counted or erase_history called)
+    (old @batch).get(ticket)?.sender == receiver
+      and (verdict != :counted or after save(_) returned _ { erase_history called })
+  }
+
+  // A batch is saved just when what came before it has been erased.
+  claim waited.is_empty() or save called or erase_history returned false
+  claim before save(_) {
+    saved_state.Database.erase_removed_data returned _ and not save called
   }
 
   claim if succeeds { Collector.tell.calls.size == waited.size }
 
   if @batch.is_empty() { return }
   batch = replace(edit @batch, Map())
-  verdicts = save(batch.map((_, waiting) => waiting.report))
-  if verdicts.any(verdict => verdict is :counted | :unsure) { erase_history() }
-  for i, entry in batch.entry_list() { @settle(entry.key, entry.value.sender, verdicts[i]) }
+
+  // This has nothing to rewrite unless the last erasing failed, or a version has been published.
+  verdicts = if erase_history() {
+    save(batch.map((_, waiting) => waiting.report))
+  } else {
+    List.filled(batch.size, Verdict.unsaved)
+  }
+
+  if verdicts.any(verdict => verdict is :counted | :unsure) { _ = erase_history() }
+  for i, entry in batch.entry_list() {
+    invariant every j in 0..i { @tickets.verdict(waited[j].key) == verdicts.get(j) }
+
+    @settle(entry.key, entry.value.sender, verdicts[i])
+  }
+
   @submitted = proof_only(@submitted + batch.keys())
 }
 
