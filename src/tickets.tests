@@ -33,3 +33,14 @@ test "a flood shortens the periods, and new tickets still work" {
     expect tickets.current.size + tickets.previous.size <= 11
   }
 }
+
+test "a ticket that's issued at the end of a flood is still good once the flood has stopped" {
+  now = Clock.monotonic()
+  var tickets = Tickets(7, now)
+  for number in 0..10 { tickets.record(tickets.issue(u64(number)), :invalid) }
+
+  honest = tickets.issue(99)
+  tickets.advance(now + 200ms, limit: 10)
+  tickets.advance(now + 400ms, limit: 10)
+  expect tickets.verdict(honest) is none
+}
