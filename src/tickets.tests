@@ -44,3 +44,42 @@ test "a ticket that's issued at the end of a flood is still good once the flood 
   tickets.advance(now + 400ms, limit: 10)
   expect tickets.verdict(honest) is none
 }
+
+// Anyone who has seen a ticket can make up others, for its period or the one before.
+type Step = use_new | use_earlier | pass_minutes(Minutes) | issue
+type Minutes = Int where 0 <= it <= 6
+
+data Held { ticket: Ticket, issued_at: MonotonicTime, used_before: Int }
+
+test "a ticket lasts for five minutes or a flood's worth of reports, and few are remembered" (
+  steps: List<Step>,
+) {
+  limit = 3
+  var now = Clock.monotonic(), tickets = Tickets(7, now), held = List<Held>(), used = 0
+  for number, step in steps {
+    tickets.advance(now, limit)
+    for phone in held {
+      if now - phone.issued_at < 5m and used - phone.used_before < limit {
+        expect tickets.verdict(phone.ticket) is none
+      }
+    }
+
+    ticket = tickets.issue(u64(number))
+    match step {
+      :pass_minutes(minutes) => now += 1m * minutes
+      :issue => held.push(Held { ticket, issued_at: now, used_before: used })
+      :use_new | :use_earlier => {
+        period = if step is :use_earlier and ticket.period > 0 {
+          ticket.period - 1
+        } else {
+          ticket.period
+        }
+
+        tickets.record(Ticket { ..ticket, period }, :invalid)
+        used += 1
+      }
+    }
+
+    expect tickets.current.size + tickets.previous.size <= 2 * limit
+  }
+}
