@@ -62,7 +62,8 @@ demo/phone.py is a working client. Each message is one datagram of text, of up t
 1. Flip each answer independently, with a chance of FLIP percent, which is a whole number from 10 to
    49. Do this once for a visit, and keep only the result.
 2. When there's a signal, send `hello`, padded with spaces to 48 bytes. The reply is `ticket TICKET`.
-   A ticket is good for at least five minutes, unless the server restarts or is flooded.
+   A ticket is good for at least five minutes, unless the server restarts or a million other reports
+   come first.
 3. Send `report TICKET VERSION FLIP ANSWERS`, where ANSWERS has a `y` or an `n` for each of the
    version's questions. Repeat it, with the same ticket, until the reply `TICKET VERDICT` comes.
 
@@ -90,7 +91,7 @@ saved whole or not at all, and the libraries' word for what they do.
   `counted` is only said once the store has confirmed it, and `unsaved` only if the batch wasn't given
   to the store, or the store says that nothing was saved.
 - A new ticket is good, unless its random number is already used. It lasts through the next period,
-  and a period lasts at least five minutes unless there's a flood.
+  and a period lasts at least five minutes unless it has a flood of its own.
 - A ticket from another run of the server is never usable. Runs are told apart by 64 random bits.
 - *These start from a datagram that's been parsed, and end at the verdict that's to be written.*
 

@@ -7,8 +7,8 @@
 
 pub const period_length = 5m
 
-// A flood of reports ends a period early, so that it can't fill the memory.
-pub const max_remembered = 1_000_000
+// This many reports end a period early, so that a flood can't fill the memory.
+pub const max_per_period = 1_000_000
 
 // `run` is drawn at random when the server starts, and `number` for each ticket.
 pub data Ticket { run: u64, period: u32, number: u64 }
@@ -27,6 +27,7 @@ pub type Tickets {
   run: u64,
   period: u32 = 0,
   period_began: MonotonicTime,
+  used_in_period: Size = 0,  // how many tickets have been used since then, of either period
   current: Map<u64, Verdict> = Map(),
   previous: Map<u64, Verdict> = Map(),
 }
@@ -42,7 +43,7 @@ pub type Tickets {
   }
 
 pub fn Tickets.new(run: u64, now: MonotonicTime) -> Tickets {
-  claim result.run == run
+  claim result.run == run and result.used_in_period == 0
   claim every ticket: Ticket { ticket.run == run or result.verdict(ticket) == :unsure }
 
   Tickets { run, period_began: now }
@@ -75,29 +76,34 @@ pub fn Tickets.record(edit self, ticket: Ticket, verdict: Verdict) {
   require @verdict(ticket) is none
 
   claim @verdict(ticket) == verdict and ticket.period <= @period
+  claim @used_in_period == old @used_in_period + 1 and @period_began == old @period_began
   claim every other: Ticket {
     other == ticket or @verdict(other) == (old self).verdict(other)
   }
 
   edit verdicts = if ticket.period == @period { @current } else { @previous }
   verdicts[ticket.number] = verdict
+  @used_in_period += 1
 }
 
 // Begins a new period if it's time to.
-pub fn Tickets.advance(edit self, now: MonotonicTime, limit: Size = max_remembered) {
-  // A ticket lasts through the next period, which is five minutes long unless there's a flood.
+pub fn Tickets.advance(edit self, now: MonotonicTime, limit: Size = max_per_period) {
+  // A ticket lasts through the next period, which is five minutes long unless it has a flood
+  // of its own.
   claim every ticket: Ticket {
     ticket.period != old @period or @verdict(ticket) == (old self).verdict(ticket)
   }
 
-  claim if now - old @period_began < 5m and old @current.size + old @previous.size < limit {
+  claim if now - old @period_began < 5m and old @used_in_period < limit {
     identical(self, old self)
   }
 
   claim @period_began == if @period == old @period { old @period_began } else { now }
+  claim @used_in_period == if @period == old @period { old @used_in_period } else { 0 }
 
-  if now - @period_began < period_length and @current.size + @previous.size < limit { return }
+  if now - @period_began < period_length and @used_in_period < limit { return }
   @previous = replace(edit @current, Map())
   @period += 1
   @period_began = now
+  @used_in_period = 0
 }

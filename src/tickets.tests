@@ -28,7 +28,7 @@ test "a flood shortens the periods, and new tickets still work" {
   now = Clock.monotonic()
   var tickets = Tickets(7, now)
   for number in 0..100 {
-    tickets.advance(now, limit: 10)
+    tickets.advance(now, limit: 5)
     tickets.record(tickets.issue(u64(number)), :counted)
     expect tickets.current.size + tickets.previous.size <= 11
   }
