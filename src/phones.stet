@@ -70,7 +70,11 @@ spec fn is_history_erased() -> Bool {
   }
 }
 
-fn random_u64() -> u64 { Random.bytes(8).be64(0) else panic("there are eight bytes") }
+fn random_u64() -> u64 {
+  claim any Random.bytes(_) returned bytes { bytes.be64(0) == result }
+
+  Random.bytes(8).be64(0) else panic("there are eight bytes")
+}
 
 fn receive(socket: net.Socket) -> Datagram? {
   var bytes = List<u8>()
