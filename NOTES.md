@@ -2,18 +2,34 @@
 
 ## Open questions
 - **How little flipping is too little?** The spec wants no reliable answer from anyone, and gives no
-  number. A report has to flip at least 10% of the time, or it's refused.
+  number. A report has to flip at least 10% of the time, or it's refused. That hides one answer, and
+  not a route: at 10%, a report tells two routes that differ in ten answers apart 999 times in 1,000.
+  The alternative is a higher minimum, or one that rises with the number of questions.
 - **May a tally hold just one report?** Exact tallies mean that the first report in a group is the
   whole tally, and that a ranger who reads a tally before and after a report can subtract. What that
   shows is still randomized, and has no sender. Hiding it would take inexact or delayed tallies, so
-  it isn't hidden. Two backups can be subtracted in the same way.
+  it isn't hidden. Two backups can be subtracted in the same way, and so can the store's files while
+  a failing disk keeps the tallies from before the last batch.
+- **Does memory count as storing an address?** If `--phones` is `0.0.0.0` or `::`, Stet's runtime keeps
+  the latest senders' addresses in memory, without their answers. README.md says to give an exact
+  address. The alternative is to refuse to start without one.
 - **Should forged reports be kept out?** Phones have no identity, so anyone who can reach the UDP
   port can make reports up. Limiting each sender would mean remembering addresses, so nothing does.
+  One hello is enough for any number of reports, and 100 that claim to flip 49% can reverse a ranking
+  that 3,000 honest ones made. They can't be taken out again.
+- **Should a report be able to flip 49% of its answers?** It says almost nothing, and has full weight.
+  Adding 50 honest ones to 3,000 that flip 10% widens a range from 7 points to 35. The alternatives are
+  a lower maximum, or less weight, which is biased if those visitors go to different places.
 - **Is losing a report better than counting it twice?** Telling which is which after a restart would
   take a stored record of each report. So one that's in flight then is answered `unsure`, and dropped.
+  That's so even after a clean restart, for a ticket that was never used.
+- **Should phones keep a `mismatched` report?** They forget it, so a version that's published with a
+  question missing loses every report until it's corrected. One report that fits the mistake, even a
+  forged one, makes it permanent. The alternative is to say `unpublished` until the first report.
 
 ## Rules that must always hold
-1. Nobody's own answers or address are stored. Only running tallies are.
+1. Nobody's own answers or address are stored. Only running tallies are, and no batch is saved until
+   the earlier ones have been erased.
 2. No report is accepted whose answers could be relied on.
 3. The tallies are exact. A confirmed report is counted, in the tally for its own version and flip
    probability, and no report is counted twice.
@@ -23,8 +39,7 @@
 7. Rangers aren't told that one trail or page is ahead of another when it's too close to call.
 
 ## Other rules
-- Every report has the same weight in an estimate, whatever its flip probability. So reports that
-  flip nearly half of their answers widen the ranges a great deal.
+- Every report has the same weight in an estimate, whatever its flip probability.
 - An estimate that noise takes below 0% or above 100% is shown at that end, with its usual margin.
 - Places with the same estimate are listed by name. A question with no reports comes last, unranked.
 - Reports are saved in batches, so a verdict takes about 200 ms. A copy that arrives meanwhile gets no

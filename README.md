@@ -59,6 +59,9 @@ for 200 versions, 500 questions in each, and 2,000 different questions in all.
 ## The phones' protocol (UDP)
 demo/phone.py is a working client. Each message is one datagram of text, of up to 1,200 bytes.
 
+Give `--phones` the exact address that phones send to. On `0.0.0.0` or `::`, Stet's runtime keeps the
+addresses of at least the latest 16,384 senders in memory, so that it can reply from the right one.
+
 1. Flip each answer independently, with a chance of FLIP percent, which is a whole number from 10 to
    49. Do this once for a visit, and keep only the result.
 2. When there's a signal, send `hello`, padded with spaces to 48 bytes. The reply is `ticket TICKET`.
@@ -87,7 +90,7 @@ saved whole or not at all, and the libraries' word for what they do.
   that many questions.
 - A report joins a batch just when its ticket is good and no copy of it is waiting. No ticket's report
   goes to the store twice. A used ticket never becomes usable again.
-- Each ticket in a batch gets the verdict of its own report, which is sent to the phone that sent it.
+- Each ticket in a batch gets its own report's verdict, which is addressed to the phone that sent it.
   `counted` is only said once the store has confirmed it, and `unsaved` only if the batch wasn't given
   to the store, or the store says that nothing was saved.
 - A new ticket is good, unless its random number is already used. It lasts through the next period,
@@ -106,7 +109,8 @@ saved whole or not at all, and the libraries' word for what they do.
   ticket. It writes to the log only in functions that aren't given a report either.
 - After saving a batch, the server asks for earlier tallies to be erased before it confirms a report.
   It saves no other batch until the store says that they have been.
-- *These are about the rows, and not the bytes in the store's files.*
+- *These are about the rows, and not the bytes in the store's files or in memory. A tally with one
+  report is still that visitor's randomized answers.*
 
 **What rangers read**
 - A question's corrected count is the sum of its tallies, each corrected with its own flip

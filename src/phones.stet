@@ -1,5 +1,5 @@
-// Collects reports over UDP, and saves them in batches. A sender's address is held only until it
-// has its reply, and the store is given nothing but the reports.
+// Collects reports over UDP, and saves them in batches. This code holds a sender's address only
+// until it has its reply, and the store is given nothing but the reports.
 import error
 import net
 import tasks
