@@ -460,6 +460,70 @@ test "rangers read corrected shares, their ranges, and which places are too clos
   })
 }
 
+// Sends `count` reports, of which `yeses` say yes to each question, and waits until they're saved.
+fn send_crowd(version: Int, flip: Int, count: Size, yeses: [Int]) {
+  issued = get_ticket()
+  first = Random.below(1 << 60)
+  flood(List.filled_by(count, i => {
+    answers = yeses.map(total => if i < total { "y" } else { "n" }).join("")
+    "report {renumbered(issued, first + i)} {version} {flip} {answers}"
+  }))
+
+  wait(1s)
+}
+
+// Returns the rows of `usage trails`, without their places or their padding.
+fn trail_rows() -> List<Text> {
+  ask("usage trails").lines()[2..].map(line => line.words().list()[1..].join(" "))
+}
+
+// Starts the server with 3,000 reports at flip 10, which put the rim well ahead of the falls.
+fn with_clear_lead(scenario: fn()) {
+  with_server(() => {
+    expect ask("publish 1 trail:rim trail:falls") == "ok 0"
+    send_crowd(1, 10, 3_000, [1_740, 1_020])
+    expect trail_rows() == ["rim 60.0% 56.6% 63.4% 3000 none", "falls 30.0% 26.6% 33.4% 3000 none"]
+    scenario()
+  })
+}
+
+test "a few honest reports that say almost nothing don't widen the ranges" {
+  with_clear_lead(() => {
+    send_crowd(1, 49, 50, [25, 25])
+    expect trail_rows() == ["rim 60.0% 56.6% 63.4% 3050 none", "falls 30.0% 26.6% 33.4% 3050 none"]
+  })
+}
+
+test "a few noisy reports that all agree don't reverse a ranking, before or after a restart" {
+  with_clear_lead(() => {
+    send_crowd(1, 49, 100, [0, 100])
+    if each(false, true) { start([]) }
+    expect trail_rows() == ["rim 59.9% 56.5% 63.4% 3100 none", "falls 30.1% 26.6% 33.5% 3100 none"]
+    expect ask("tallies 1")
+      == "ok 2\nflip 10 reports 3000 yeses 1740 1020\nflip 49 reports 100 yeses 0 100"
+  })
+}
+
+test "a question is weighted over the versions that asked it" {
+  with_clear_lead(() => {
+    expect ask("publish 2 trail:cave trail:rim") == "ok 0"
+    send_crowd(2, 25, 2_000, [700, 900])
+    expect trail_rows() == [
+      "rim 55.9% 52.7% 59.1% 5000 none",
+      "falls 30.0% 26.4% 33.6% 3000 3",
+      "cave 20.0% 13.0% 27.0% 2000 2",
+    ]
+  })
+}
+
+test "noisy reports by themselves rule nothing out" {
+  with_server(() => {
+    expect ask("publish 1 trail:rim trail:falls") == "ok 0"
+    send_crowd(1, 49, 100, [50, 49])
+    expect trail_rows() == ["rim 50.0% 0.0% 100.0% 100 2", "falls 0.0% 0.0% 100.0% 100 1"]
+  })
+}
+
 // ## What's stored
 
 // Counts the copies of version 1's row in the store's files, by a question that's saved with it.
