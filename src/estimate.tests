@@ -111,14 +111,18 @@ fn plain_estimate(groups: [Group], list_size: Size) -> (F64, F64) {
   ((users / reports).clamp(0.0, 1.0) * 1_000.0, margin / reports * 1_000.0)
 }
 
-// Working in millionths can move a value by far less than `slack`, in tenths of a percent.
-test "an estimate is the textbook's, rounded" (groups: List<Group>, others: u8) {
+fn estimate_for(groups: [Group], list_size: Size) -> Estimate? {
   var evidence = Evidence {}
   for group in groups {
     evidence.add_tally(group.flip, Int(group.yeses) + group.noes, group.yeses)
   }
 
-  found = evidence.estimate(Int(others) + 1) else {
+  evidence.estimate(list_size)
+}
+
+// Working in millionths can move a value by far less than `slack`, in tenths of a percent.
+test "an estimate is the textbook's, rounded" (groups: List<Group>, others: u8) {
+  found = estimate_for(groups, Int(others) + 1) else {
     expect groups.all(group => group.yeses == 0 and group.noes == 0)
     return
   }
@@ -128,6 +132,31 @@ test "an estimate is the textbook's, rounded" (groups: List<Group>, others: u8) 
   expect (F64(found.share) - share).abs() <= 0.5 + slack
   expect -slack <= max(share - margin, 0.0) - F64(found.low) <= 1.0 + slack
   expect -slack <= F64(found.high) - min(share + margin, 1_000.0) <= 1.0 + slack
+}
+
+// At least one end of a range is the whole margin away, unless both are cut off.
+fn longer_side(found: Estimate) -> Int { max(found.share - found.low, found.high - found.share) }
+
+// A side that isn't cut off is rounded by less than 0.15%, so it can seem to grow by 0.1%.
+test "further reports never widen a range" (groups: List<Group>, further: Group, others: u8) {
+  before = estimate_for(groups, Int(others) + 1) else return
+  after = estimate_for(groups + [further], Int(others) + 1) else panic("there are reports")
+  if before.low > 0 or before.high < 1_000 { expect longer_side(after) <= longer_side(before) + 1 }
+}
+
+// A report says 1 - 2p of what a true answer would, and 1 / n is the most that a true answer could
+// move the share of n others. Those at flip 10 are worth 0.64n true answers.
+test "reports move a share no further than they have a say" (
+  yeses: u16,
+  noes: u16,
+  further: Group,
+) {
+  bold = Group { flip: 10, yeses, noes }
+  before = estimate_for([bold], 1) else return
+  after = estimate_for([bold, further], 1) else panic("there are reports")
+  say = F64(after.reports - before.reports) * (1.0 - F64(further.flip) / 50.0)
+  expect F64((after.share - before.share).abs())
+    <= 1_000.0 * say / (0.64 * F64(before.reports)) + 1.0
 }
 
 test "the most reports that a tally can hold still give an estimate" {
