@@ -15,11 +15,7 @@
   address. The alternative is to refuse to start without one.
 - **Should forged reports be kept out?** Phones have no identity, so anyone who can reach the UDP
   port can make reports up. Limiting each sender would mean remembering addresses, so nothing does.
-  One hello is enough for any number of reports, and 100 that claim to flip 49% can reverse a ranking
-  that 3,000 honest ones made. They can't be taken out again.
-- **Should a report be able to flip 49% of its answers?** It says almost nothing, and has full weight.
-  Adding 50 honest ones to 3,000 that flip 10% widens a range from 7 points to 35. The alternatives are
-  a lower maximum, or less weight, which is biased if those visitors go to different places.
+  One hello is enough for any number of reports, and they can't be taken out again.
 - **Is losing a report better than counting it twice?** Telling which is which after a restart would
   take a stored record of each report. So one that's in flight then is answered `unsure`, and dropped.
   That's so even after a clean restart, for a ticket that was never used.
@@ -37,9 +33,9 @@
 5. A question that a visitor's guide didn't ask never counts as their no.
 6. Answers keep their meaning: a version's questions can't change once it has a report.
 7. Rangers aren't told that one trail or page is ahead of another when it's too close to call.
+8. A further report never increases a question's margin, before that's rounded or cut off at 0 and 100%.
 
 ## Other rules
-- Every report has the same weight in an estimate, whatever its flip probability.
 - An estimate that noise takes below 0% or above 100% is shown at that end, with its usual margin.
 - Places with the same estimate are listed by name. A question with no reports comes last, unranked.
 - Reports are saved in batches, so a verdict takes about 200 ms. A copy that arrives meanwhile gets no

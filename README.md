@@ -28,12 +28,17 @@ kill %1
 The table will be close to this:
 ```
 place  trail  used by    low   high  reports  too close to call with
-    1  rim      68.0%  63.4%  72.5%     4000  none
-    2  falls    30.2%  25.6%  34.7%     4000  3
-    3  cave     25.5%  19.3%  31.7%     1000  2
+    1  rim      70.5%  66.3%  74.7%     4000  none
+    2  falls    31.4%  27.2%  35.6%     4000  3
+    3  cave     30.6%  24.5%  36.8%     1000  2
 ```
 - **used by** is the share of visitors who used it, among those whose guide asked. **reports** is how
   many of those reported.
+- Each tally is corrected with its own flip probability p, and each of its reports weighs (1 - 2p)².
+  So one at flip 10 is worth 1,600 at flip 49. The share is the weighted mean, and its margin is
+  √(ln(2L / 0.05) / 2W), where L is the table's length and W is the reports' total weight.
+- That assumes that visitors who flip more go to the same places as the rest. If they don't, the share
+  leans towards those who flip less, and its range doesn't allow for that.
 - At least 19 times in 20, *every* range in a table holds its true share. The ranges are cautious
   (Hoeffding's bound), so they hold for a handful of reports too, and they widen with the table's length.
 - Two places are too close to call when their ranges overlap.
@@ -113,13 +118,12 @@ saved whole or not at all, and the libraries' word for what they do.
   report is still that visitor's randomized answers.*
 
 **What rangers read**
-- A question's corrected count is the sum of its tallies, each corrected with its own flip
-  probability, to a millionth of a visitor. That correction turns the expected number of yeses back
-  into the true count.
-- Its share is that count over its reports, brought within 0 to 100%, to the nearest 0.1%.
-- Each tally widens the range by its own flip probability. Each end of the range is the first 0.1%
-  that Hoeffding's formula rules out, or else 0 or 100%. The logarithm in that formula is only tested.
-- A version that doesn't ask a question adds nothing to its count, its range or its number of reports.
+- A question's share is the mean of its tallies, each corrected and weighted with its own flip
+  probability. It's brought within 0 to 100%, to the nearest 0.1%. That correction turns the expected
+  number of yeses back into the true count.
+- Each end of the range is the first 0.1% that Hoeffding's formula rules out for the reports' total
+  weight, or else 0 or 100%. The logarithm in that formula is only tested.
+- A version that doesn't ask a question adds nothing to its share, its range or its number of reports.
 - A ranking has each trail or page once, with its own estimate from every stored version, and with
   the highest share first. One is unranked just when it has no reports.
 - Two places are too close to call exactly when their ranges overlap. So if the true shares are in
@@ -131,6 +135,7 @@ saved whole or not at all, and the libraries' word for what they do.
 - That the ranges hold 19 times in 20, in simulated surveys. Hoeffding's bound itself isn't proved
   here. Its logarithm is tested for every length of table, and estimates are compared with the
   textbook's formulas.
+- That further reports move a share no further than what they say is worth.
 - That the parts work together: every datagram that's received is handled, a command reaches the right
   code, and a report counts at most once and a confirmed one is kept. That's tested through crashes,
   power failures, a bad disk, a full batch and the end of a ticket's period, and against a plain list

@@ -2,12 +2,15 @@
 //
 // If u of n visitors used a trail, and each answer is flipped with probability p, then the expected
 // number of yeses is u(1 - p) + (n - u)p. So u is estimated by (yeses - np) / (1 - 2p).
+//
+// A question's share is the mean of its tallies' corrected shares, in which each report weighs
+// (1 - 2p)^2. That assumes that visitors who flip more go to the same places as the rest.
 import ./question { Question }
 import ./questionnaire { Questionnaire }
 import ./tally { Flip }
 
-// Corrected counts are in millionths of a visitor.
-const visitor = 1_000_000
+// What a report would weigh if nothing were flipped. This makes every weight a whole number.
+const full_weight = 100 * 100
 
 // The most that may be risked of any range in a list missing its true share.
 const risk = 0.05
@@ -17,20 +20,29 @@ pub type Share = Int where 0 <= it <= 1_000
 
 pub data Estimate { low: Share, share: Share, high: Share, reports: Int } where low <= share <= high
 
-// What the tallies say about one question. `users` is the corrected number of yeses, which noise
-// can take below zero or above `reports`. `spread` adds up the square of how far each report could
-// move `users`, and is in millionths too.
-data Evidence { reports: Size = 0, users: i128 = 0, spread: i128 = 0 }
+// What the tallies say about one question. `weight` is that of all its reports, and `users` is the
+// weight of those who used it, once corrected. Noise can take that below zero or above `weight`.
+data Evidence { reports: Size = 0, weight: i128 = 0, users: i128 = 0 }
 
-spec fn corrected_users(flip: Flip, reports: Int, yeses: Int) -> Int {
-  (100 * yeses - flip * reports) * visitor / (100 - 2 * flip)
+spec fn report_weight(flip: Flip) -> Int { (100 - 2 * flip) * (100 - 2 * flip) }
+
+// This is a tally's corrected count times its reports' weight, which cancels the division.
+spec fn weighted_users(flip: Flip, reports: Int, yeses: Int) -> Int {
+  (100 * yeses - flip * reports) * (100 - 2 * flip)
 }
 
 // Whatever the flip probability, the yeses that it's expected to give lead back to the truth.
 pub proof fn correction_undoes_flipping(flip: Flip, users: Size, others: Size, yeses: Size) {
   require 100 * yeses == users * (100 - flip) + others * flip
 
-  claim corrected_users(flip, users + others, yeses) == users * visitor
+  claim weighted_users(flip, users + others, yeses) == users * report_weight(flip)
+}
+
+// Hoeffding's bound adds up the square of how far each answer could move `users`. The reports'
+// weight doesn't understate that.
+pub proof fn weight_covers_an_answer(flip: Flip) {
+  spec reach = weighted_users(flip, 1, 1) - weighted_users(flip, 1, 0)
+  claim reach * reach <= report_weight(flip) * full_weight
 }
 
 // The number of reports that answered a question, from the guides of one version.
@@ -42,33 +54,19 @@ spec fn reports_about(asked: Question, version: Questionnaire) -> Int {
 spec fn users_of(asked: Question, version: Questionnaire) -> Int {
   position = version.questions.find(asked) else return 0
   version.tallies.entry_list().sum(entry => {
-    corrected_users(entry.key, entry.value.reports, entry.value.yeses.get(position) else 0)
+    weighted_users(entry.key, entry.value.reports, entry.value.yeses.get(position) else 0)
   })
 }
 
-// Changing one answer moves a corrected count by 1 / (1 - 2p). This is its square, rounded up.
-spec fn squared_reach(flip: Flip) -> Int {
-  (100 * 100 * visitor).ceil_div((100 - 2 * flip) * (100 - 2 * flip))
-}
-
-// The spread doesn't understate how far a report can move the count.
-pub proof fn reach_covers_an_answer(flip: Flip) {
-  spec reach = corrected_users(flip, 1, 1) - corrected_users(flip, 1, 0)
-  claim reach * reach <= squared_reach(flip) * visitor
-}
-
-spec fn spread_of(asked: Question, version: Questionnaire) -> Int {
+spec fn weight_of(asked: Question, version: Questionnaire) -> Int {
   if not version.questions.has(asked) { return 0 }
-  version.tallies.entry_list().sum(entry => entry.value.reports * squared_reach(entry.key))
+  version.tallies.entry_list().sum(entry => entry.value.reports * report_weight(entry.key))
 }
 
-// Each tally is corrected by itself, and then they're added, so that every visitor has the same
-// weight. Favoring the less noisy tallies would give narrower ranges, but wrong ones if visitors
-// who flip more, or have another version, go to different places.
 fn gather(asked: Question, versions: [Questionnaire]) -> Evidence {
   claim result.reports == versions.sum(version => reports_about(asked, version))
   claim result.users == versions.sum(version => users_of(asked, version))
-  claim result.spread == versions.sum(version => spread_of(asked, version))
+  claim result.weight == versions.sum(version => weight_of(asked, version))
 
   var evidence = Evidence {}
   for version in versions { evidence.add_version(asked, version) }
@@ -78,7 +76,7 @@ fn gather(asked: Question, versions: [Questionnaire]) -> Evidence {
 fn Evidence.add_version(edit self, asked: Question, version: Questionnaire) {
   claim @reports == old @reports + reports_about(asked, version)
   claim @users == old @users + users_of(asked, version)
-  claim @spread == old @spread + spread_of(asked, version)
+  claim @weight == old @weight + weight_of(asked, version)
   claim if not version.questions.has(asked) { identical(self, old self) }
 
   position = version.questions.find(asked) else return
@@ -86,12 +84,12 @@ fn Evidence.add_version(edit self, asked: Question, version: Questionnaire) {
 }
 
 fn Evidence.add_tally(edit self, flip: Flip, reports: Size, yeses: Size) {
-  claim @spread == old @spread + reports * squared_reach(flip)
+  claim @weight == old @weight + reports * report_weight(flip)
 
   signal = 100 - 2 * flip  // This is 1 - 2p, as a percentage.
   @reports += reports
-  @users += (i128(yeses) * 100 - i128(reports) * flip) * visitor / signal
-  @spread += i128(reports) * (10_000 * visitor).ceil_div(signal * signal)
+  @users += (i128(yeses) * 100 - i128(reports) * flip) * signal
+  @weight += i128(reports) * (signal * signal)
 }
 
 // Estimates the share of visitors who used a trail or a page, among those whose guide asked about
@@ -102,25 +100,25 @@ pub fn of(asked: Question, versions: [Questionnaire], list_size: Size) -> Estima
 
   spec reports = versions.sum(version => reports_about(asked, version))
   spec users = versions.sum(version => users_of(asked, version))
-  spec spread = versions.sum(version => spread_of(asked, version))
+  spec weight = versions.sum(version => weight_of(asked, version))
   claim (result is none) == (reports == 0)
-  claim if result is some(found) { found.follows_from(reports, users, spread, list_size) }
+  claim if result is some(found) { found.follows_from(reports, users, weight, list_size) }
 
   gather(asked, versions).estimate(list_size)
 }
 
-// The share is the corrected count's, to the nearest tenth of a percent. Each end of the range is
+// The share is the weighted mean, to the nearest tenth of a percent. Each end of the range is
 // the first share that's too far from it to be likely, or else 0 or 100%.
 spec fn Estimate.follows_from(
   self,
   reports: Int,
   users: Int,
-  spread: Int,
+  weight: Int,
   list_size: Size,
 ) -> Bool {
-  tenth = reports * 1_000
-  center = min(max(users, 0), 1_000 * tenth)
-  limit = caution(list_size) * spread
+  tenth = weight  // In thousandths of `users`, this is a tenth of a percent.
+  center = 1_000 * min(max(users, 0), weight)
+  limit = caution(list_size) * full_weight * weight
   @reports == reports
     and -tenth <= 2 * (@share * tenth - center) <= tenth
     and (@low == 0 or is_unlikely(center - @low * tenth, limit))
@@ -130,8 +128,8 @@ spec fn Estimate.follows_from(
 }
 
 // This is Hoeffding's bound, which holds for any number of reports and any mix of tallies. It
-// covers both the flips and the chance of which visitors happened to report. The chance that a
-// corrected count is off by `error` in one direction is at most exp(-2 * error^2 / spread).
+// covers both the flips and the chance of which visitors happened to report. The chance that
+// `users` is off by `error` in one direction is at most exp(-2 * error^2 / (full_weight * weight)).
 spec fn is_unlikely(error: Int, limit: Int) -> Bool { error >= 0 and 2 * error * error >= limit }
 
 // Returns the exponent, in millionths, that shares the risk among both ends of every range.
@@ -141,17 +139,16 @@ fn caution(list_size: Size) -> Int {
 
 fn Evidence.estimate(self, list_size: Size) -> Estimate? {
   claim (result is none) == (@reports == 0)
-  claim if result is some(found) { found.follows_from(@reports, @users, @spread, list_size) }
+  claim if result is some(found) { found.follows_from(@reports, @users, @weight, list_size) }
 
   if @reports == 0 { return none }
 
   // The true share is from 0 to 100%, so this clamp can only bring an estimate closer to it.
-  everyone = i128(@reports) * visitor
-  center = @users.clamp(0, everyone)
-  tenth = everyone / 1_000
+  center = 1_000 * @users.clamp(0, @weight)
+  tenth = @weight
   share = Share((center + tenth / 2) / tenth)
 
-  limit = @spread * caution(list_size)
+  limit = @weight * full_weight * caution(list_size)
   var low = share, high = share
   while low > 0 and not is_too_far(center - tenth * low, limit) {
     invariant every nearer in low + 1..=share { not is_unlikely(center - nearer * tenth, limit) }

@@ -23,19 +23,19 @@ test "a tally is corrected, and given Hoeffding's range" {
   expect of(rim, versions, 20) == Estimate { low: 184, share: 300, high: 416, reports: 1_000 }
 }
 
-test "each tally is corrected with its own flip probability, and weighted by its reports" {
-  // These are what 300 users and 100 others are expected to send. Correcting their total with the
-  // mean flip probability would give 92.3%.
-  expect of(rim, [rim_version([(10, 300, 270), (40, 100, 40)])], 1)?.share == 750
-  expect of(rim, [rim_version([(10, 300, 270)]), rim_version([(40, 100, 40)])], 1)?.share == 750
+test "each tally is corrected and weighted with its own flip probability" {
+  // These are what 300 users and 100 others are expected to send, and they weigh 192 and 4.
+  // Correcting their total with the mean flip probability would give 92.3%.
+  expect of(rim, [rim_version([(10, 300, 270), (40, 100, 40)])], 1)?.share == 980
+  expect of(rim, [rim_version([(10, 300, 270)]), rim_version([(40, 100, 40)])], 1)?.share == 980
 }
 
-test "each tally widens the range with its own flip probability" {
-  // The margin is sqrt(ln(40) / 2 * (3000 / 0.8^2 + 1000 / 0.2^2)) / 4000 = 5.85%. With the mean
-  // flip probability it would be 3.30%.
+test "each tally narrows the range with its own flip probability" {
+  // The margin is sqrt(ln(40) / 2 / (3000 * 0.8^2 + 1000 * 0.2^2)) = 3.07%. With the mean flip
+  // probability it would be 3.30%.
   bold = (Flip(10), 3_000, 1_500)
   shy = (Flip(40), 1_000, 500)
-  expected = Estimate { low: 441, share: 500, high: 559, reports: 4_000 }
+  expected = Estimate { low: 469, share: 500, high: 531, reports: 4_000 }
   expect of(rim, [rim_version([bold, shy])], 1) == expected
   expect of(rim, [rim_version([shy]), rim_version([bold])], 1) == expected
 }
@@ -64,11 +64,12 @@ test "one report rules nothing out" (flip: Flip, is_yes: Bool) {
   expect of(rim, versions, 1) is some(Estimate { low: 0, high: 1_000, .. })
 }
 
-// The two groups of visitors differ both in how they flip and in where they go.
+// The two groups of visitors differ in how they flip. Where they also differ in where they go, the
+// truth that's estimated leans towards those who flip less.
 test "in simulated surveys, the estimates center on the truth and 19 ranges in 20 hold it" {
   group_size = each(3, 30, 300)
   (bold_share, shy_share) = each((0, 0), (500, 500), (900, 100), (20, 980), (1_000, 1_000))
-  truth = (bold_share + shy_share) / 2
+  truth = F64(64 * bold_share + 9 * shy_share) / 73.0  // They weigh 0.8^2 and 0.3^2.
   var rng = random.new(1), misses = 0, total = 0
   for _ in 0..200 {
     var version = Questionnaire([rim])
@@ -79,12 +80,14 @@ test "in simulated surveys, the estimates center on the truth and 19 ranges in 2
     }
 
     estimate = of(rim, [version], 1) else panic("there are reports")
-    if not (estimate.low <= truth <= estimate.high) { misses += 1 }
+    if not (F64(estimate.low) <= truth <= F64(estimate.high)) { misses += 1 }
     total += estimate.share
   }
 
   expect misses <= 10
-  if group_size == 300 and truth == 500 { expect (total / 200 - truth).abs() <= 10 }
+  if group_size == 300 and 0.0 < truth < 1_000.0 {
+    expect (F64(total) / 200.0 - truth).abs() <= 10.0
+  }
 }
 
 test "the caution keeps a list's risk just within 1 in 20, at every length that a list can have" {
@@ -98,17 +101,19 @@ data Group { flip: Flip, yeses: u32, noes: u32 }
 
 // Returns the share and its margin in tenths of a percent, by the textbook's formulas in floats.
 fn plain_estimate(groups: [Group], list_size: Size) -> (F64, F64) {
-  var reports = 0.0, users = 0.0, spread = 0.0
+  var total_weight = 0.0, weighted_shares = 0.0
   for group in groups {
     p = F64(group.flip) / 100.0
     n = F64(group.yeses) + F64(group.noes)
-    reports += n
-    users += (F64(group.yeses) - n * p) / (1.0 - 2.0 * p)
-    spread += n / (1.0 - 2.0 * p).powi(2)
+    if n == 0.0 { continue }
+    share = (F64(group.yeses) / n - p) / (1.0 - 2.0 * p)
+    weight = n * (1.0 - 2.0 * p).powi(2)
+    total_weight += weight
+    weighted_shares += weight * share
   }
 
-  margin = ((40.0 * F64(list_size)).ln() * spread / 2.0).sqrt()
-  ((users / reports).clamp(0.0, 1.0) * 1_000.0, margin / reports * 1_000.0)
+  margin = ((2.0 * F64(list_size) / 0.05).ln() / (2.0 * total_weight)).sqrt()
+  ((weighted_shares / total_weight).clamp(0.0, 1.0) * 1_000.0, margin * 1_000.0)
 }
 
 fn estimate_for(groups: [Group], list_size: Size) -> Estimate? {
@@ -120,7 +125,7 @@ fn estimate_for(groups: [Group], list_size: Size) -> Estimate? {
   evidence.estimate(list_size)
 }
 
-// Working in millionths can move a value by far less than `slack`, in tenths of a percent.
+// Rounding the logarithm moves a value by far less than `slack`, in tenths of a percent.
 test "an estimate is the textbook's, rounded" (groups: List<Group>, others: u8) {
   found = estimate_for(groups, Int(others) + 1) else {
     expect groups.all(group => group.yeses == 0 and group.noes == 0)

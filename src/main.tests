@@ -447,8 +447,8 @@ test "rangers read corrected shares, their ranges, and which places are too clos
       ok 5
       place  trail  used by    low    high  reports  too close to call with
           1  cave    100.0%  28.7%  100.0%       20  2-3
-          2  rim     100.0%  68.3%  100.0%       60  1
-          3  falls     0.0%   0.0%   31.7%       60  1
+          2  rim     100.0%  71.2%  100.0%       60  1
+          3  falls     0.0%   0.0%   28.8%       60  1
           -  marsh        -      -       -        0  -
       """
     expect ask("usage pages") == """
