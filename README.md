@@ -123,6 +123,7 @@ saved whole or not at all, and the libraries' word for what they do.
   number of yeses back into the true count.
 - Each end of the range is the first 0.1% that Hoeffding's formula rules out for the reports' total
   weight, or else 0 or 100%. The logarithm in that formula is only tested.
+- A further report never increases a question's margin, before that's rounded or cut off at 0 and 100%.
 - A version that doesn't ask a question adds nothing to its share, its range or its number of reports.
 - A ranking has each trail or page once, with its own estimate from every stored version, and with
   the highest share first. One is unranked just when it has no reports.

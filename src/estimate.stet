@@ -116,21 +116,58 @@ spec fn Estimate.follows_from(
   weight: Int,
   list_size: Size,
 ) -> Bool {
-  tenth = weight  // In thousandths of `users`, this is a tenth of a percent.
+  // Each share here is a fraction of `whole`, so that a tenth of a percent is `weight`.
+  whole = 1_000 * weight
   center = 1_000 * min(max(users, 0), weight)
-  limit = caution(list_size) * full_weight * weight
+  margin = Margin { weight, exponent: caution(list_size) }
   @reports == reports
-    and -tenth <= 2 * (@share * tenth - center) <= tenth
-    and (@low == 0 or is_unlikely(center - @low * tenth, limit))
-    and (@high == 1_000 or is_unlikely(@high * tenth - center, limit))
-    and every share in @low + 1..=@share { not is_unlikely(center - share * tenth, limit) }
-    and every share in @share..@high { not is_unlikely(share * tenth - center, limit) }
+    and -weight <= 2 * (@share * weight - center) <= weight
+    and (@low == 0 or margin.is_at_most(center - @low * weight, whole))
+    and (@high == 1_000 or margin.is_at_most(@high * weight - center, whole))
+    and every share in @low + 1..=@share { not margin.is_at_most(center - share * weight, whole) }
+    and every share in @share..@high { not margin.is_at_most(share * weight - center, whole) }
 }
 
 // This is Hoeffding's bound, which holds for any number of reports and any mix of tallies. It
-// covers both the flips and the chance of which visitors happened to report. The chance that
-// `users` is off by `error` in one direction is at most exp(-2 * error^2 / (full_weight * weight)).
-spec fn is_unlikely(error: Int, limit: Int) -> Bool { error >= 0 and 2 * error * error >= limit }
+// covers both the flips and the chance of which visitors happened to report. If they weigh W, the
+// chance that the share is off by m in one direction is at most exp(-2 * W * m^2).
+// The margin is the m that makes this exp(-exponent), where `exponent` is in millionths.
+spec data Margin { weight: Int, exponent: Int }
+
+// Whether the margin, before any rounding, is no more than `part / whole`.
+spec fn Margin.is_at_most(self, part: Int, whole: Int) -> Bool {
+  part >= 0 and 2 * @weight * part * part * 1_000_000 >= @exponent * full_weight * whole * whole
+}
+
+// A further report never increases a question's margin. The exponent comes from the list's length,
+// which no report changes. Nothing calls this, and it's here to be proved.
+pub fn never_widens(
+  asked: Question,
+  versions: [Questionnaire],
+  exponent: Int,
+  at: Size,
+  flip: Flip,
+  answers: [Bool],
+) -> ProofOnly<Bool> fails nothing {
+  require at < versions.size, answers.size == versions[at].questions.size
+
+  claim result
+
+  var later = copy versions
+  later[at].count(flip, answers)
+  prove weight_of(asked, later[at]) >= weight_of(asked, versions[at])
+
+  spec before = Margin { weight: versions.sum(version => weight_of(asked, version)), exponent }
+  spec after = Margin { weight: later.sum(version => weight_of(asked, version)), exponent }
+  prove after.weight >= before.weight
+  proof_only(
+    every part: Int {
+      every whole: Int {
+        not before.is_at_most(part, whole) or after.is_at_most(part, whole)
+      }
+    }
+  )
+}
 
 // Returns the exponent, in millionths, that shares the risk among both ends of every range.
 fn caution(list_size: Size) -> Int {
@@ -164,6 +201,9 @@ fn Evidence.estimate(self, list_size: Size) -> Estimate? {
 
   Estimate { low, share, high, reports: @reports }
 }
+
+// This is `Margin.is_at_most` with the weight canceled from both sides, so that its numbers fit.
+spec fn is_unlikely(error: Int, limit: Int) -> Bool { error >= 0 and 2 * error * error >= limit }
 
 fn is_too_far(error: i128, limit: i128) -> Bool {
   claim result == is_unlikely(error, limit)
