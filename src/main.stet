@@ -1,6 +1,7 @@
 // RANGER_TOKENS=NAME:TOKEN,... trail-survey --phones HOST:PORT --rangers HOST:PORT [--data DIR]
 //
 // Estimates which trails and guide pages are used, from answers that phones have randomized.
+import addr
 import cli
 import net
 import serving
@@ -20,6 +21,14 @@ claim never uses saved_state.Database.change except [phones.save, commands.publi
 
 // Commands come only from a ranger's connection, which has to sign in first.
 claim never uses commands.run except [rangers.handle_connection]
+
+// A UDP socket that's on every address makes the runtime remember its senders, so none is opened.
+claim before Udp.listen(host, _) { is_one_address(host) }
+
+spec fn is_one_address(host: Str) -> Bool {
+  address = addr.parse_spec(host) else return host == "localhost"
+  address is not (:v4(0) | :v6(0, 0) | :v6(0, 0xffff_0000_0000))  // The last is ::ffff:0.0.0.0.
+}
 
 data Options is cli.Cli {
   phones: net.Address,   // where phones send reports, by UDP

@@ -80,6 +80,25 @@ test "the server won't listen for phones on every address" {
   expect_refused(each("0.0.0.0:8091", ":8091", "[::]:8091"))
 }
 
+// The runtime takes the first six for every address, and other programs take the rest so.
+test "every address is refused however it's written" {
+  host = each(
+    "0",
+    "[::0]",
+    "[0:0:0:0:0:0:0:0]",
+    "[::0.0.0.0]",
+    "[::ffff:0.0.0.0]",
+    "[::FFFF:0:0]",
+    "::",
+    "[::%1]",
+    "0.0",
+    "00.0.0.0",
+    "0x0",
+    "*",
+  )
+  expect_refused("{host}:8091")
+}
+
 test "phones can be given an exact address, and rangers every address" {
   phones = each("127.0.0.1:8091", "localhost:8091")
   rangers = each("0.0.0.0:8090", ":8090")
