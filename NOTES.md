@@ -10,9 +10,6 @@
   shows is still randomized, and has no sender. Hiding it would take inexact or delayed tallies, so
   it isn't hidden. Two backups can be subtracted in the same way, and so can the store's files while
   a failing disk keeps the tallies from before the last batch.
-- **Does memory count as storing an address?** If `--phones` is `0.0.0.0` or `::`, Stet's runtime keeps
-  the latest senders' addresses in memory, without their answers. README.md says to give an exact
-  address. The alternative is to refuse to start without one.
 - **Should forged reports be kept out?** Phones have no identity, so anyone who can reach the UDP
   port can make reports up. Limiting each sender would mean remembering addresses, so nothing does.
   One hello is enough for any number of reports, and they can't be taken out again.
@@ -34,6 +31,7 @@
 6. Answers keep their meaning: a version's questions can't change once it has a report.
 7. Rangers aren't told that one trail or page is ahead of another when it's too close to call.
 8. A further report never increases a question's margin, before that's rounded or cut off at 0 and 100%.
+9. The server never takes phones' reports in a way that remembers their addresses.
 
 ## Other rules
 - An estimate that noise takes below 0% or above 100% is shown at that end, with its usual margin.

@@ -64,8 +64,9 @@ for 200 versions, 500 questions in each, and 2,000 different questions in all.
 ## The phones' protocol (UDP)
 demo/phone.py is a working client. Each message is one datagram of text, of up to 1,200 bytes.
 
-Give `--phones` the exact address that phones send to. On `0.0.0.0` or `::`, Stet's runtime keeps the
-addresses of at least the latest 16,384 senders in memory, so that it can reply from the right one.
+`--phones` needs the exact address that phones send to, which is a full IP address or `localhost`. On
+every address, such as `0.0.0.0`, `::` or an empty host, Stet's runtime would keep recent senders'
+addresses in memory. So the server refuses to start with one, and exits with status 2.
 
 1. Flip each answer independently, with a chance of FLIP percent, which is a whole number from 10 to
    49. Do this once for a visit, and keep only the result.
@@ -112,6 +113,8 @@ saved whole or not at all, and the libraries' word for what they do.
 - If two visitors in one tally trade their answers to a question, the version's row is just the same.
 - The code that handles phones can store only through two functions, and neither takes an address or a
   ticket. It writes to the log only in functions that aren't given a report either.
+- A UDP socket is opened only on `localhost` or on a full address that doesn't mean every address, and
+  no such host is refused. That the runtime then keeps no list of senders is its own word.
 - After saving a batch, the server asks for earlier tallies to be erased before it confirms a report.
   It saves no other batch until the store says that they have been.
 - *These are about the rows, and not the bytes in the store's files or in memory. A tally with one
@@ -147,5 +150,6 @@ saved whole or not at all, and the libraries' word for what they do.
 - Reading and writing both protocols, which includes refusing a repeated question or a FLIP under 10
   with the right words, and that no UDP reply is longer than its request.
 - That the table's text reads back as its ranking, and that ties go by name.
+- That a refused `--phones` exits with status 2 and the reason, before the data folder is touched.
 - That a wrong token is refused, and that a flood of reports doesn't grow the list of used tickets
   without limit.

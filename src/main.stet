@@ -31,9 +31,41 @@ spec fn is_one_address(host: Str) -> Bool {
 }
 
 data Options is cli.Cli {
-  phones: net.Address,   // where phones send reports, by UDP
+  phones: net.Address,   // the exact address where phones send reports, by UDP
   rangers: net.Address,  // where rangers connect, by TCP
   data: cli.File?,       // the folder that holds the tallies (data by default)
+}
+
+fn read_options() -> Options {
+  // Options are refused for their phones' host only if it isn't one address.
+  claim every cli.read<Options>(_, _, _, _, _) returned given {
+    succeeds == is_one_address(given.phones.host)
+  }
+
+  options = cli.read<Options>("trail-survey") catch e {
+    // The library's own message would suggest an empty host.
+    fail if e.reason is :bad_address and e.name.unquoted() == "--phones" {
+      inexact_phones()
+    } else {
+      e
+    }
+  }
+
+  if not is_exact(options.phones.host) { fail inexact_phones() }
+  options
+}
+
+// A host that can't be read is refused too, since the runtime takes even "0" for every address.
+fn is_exact(host: Str) -> Bool {
+  address = addr.parse(host) else return host == "localhost"
+  address.unmapped().bytes().any(byte => byte != 0)
+}
+
+fn inexact_phones() -> cli.Error {
+  cli.invalid(
+    "trail-survey",
+    "--phones needs an exact address, such as 192.0.2.1:7001, because on every address the server would remember senders' addresses",
+  )
 }
 
 data SocketFailed {}
@@ -72,7 +104,7 @@ fn serve(options: Options, tokens: config.Tokens) {
 
 fn main() {
   system.private_file_modes()
-  options = cli.read<Options>("trail-survey")
+  options = read_options()
   tokens = config.tokens_from_env("RANGER_TOKENS")
   data: Path = options.data?.path() else "data"
   with saved_state.Store = database.open_in(data, store_options) {

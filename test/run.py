@@ -1,6 +1,6 @@
 #!/usr/bin/env python3
-"""Checks the built server with real sockets and files: a survey whose truth is known, a kill, junk,
-and the most data that the limits allow. The test runner sets PROGRAM and PORT."""
+"""Checks the built server with real sockets and files: a refused start, a survey whose truth is
+known, a kill, junk, and the most data that the limits allow. The test runner sets PROGRAM and PORT."""
 import contextlib
 import os
 import pathlib
@@ -17,14 +17,17 @@ import phone
 
 TOKEN = "0123456789abcdef0123456789abcdef"
 ADDRESS = ("127.0.0.1", int(os.environ["PORT"]))
+ENV = {"RANGER_TOKENS": f"ann:{TOKEN}", "BACKUP_SENT": "none"}
+
+
+def command_line(phones_host, data):
+    phones, rangers = f"{phones_host}:{ADDRESS[1]}", "%s:%d" % ADDRESS
+    return [os.environ["PROGRAM"], "--phones", phones, "--rangers", rangers, "--data", data]
 
 
 @contextlib.contextmanager
 def server(data):
-    at = "%s:%d" % ADDRESS
-    command = [os.environ["PROGRAM"], "--phones", at, "--rangers", at, "--data", data]
-    env = {"RANGER_TOKENS": f"ann:{TOKEN}", "BACKUP_SENT": "none"}
-    with subprocess.Popen(command, env=env, stdout=subprocess.PIPE) as process:
+    with subprocess.Popen(command_line(ADDRESS[0], data), env=ENV, stdout=subprocess.PIPE) as process:
         try:
             for _ in range(2):
                 assert process.stdout.readline().startswith(b"listening")
@@ -47,6 +50,18 @@ def ask(command):
         head = replies.readline()
         assert head.startswith("ok "), head
         return [replies.readline().rstrip("\n") for _ in range(int(head[3:]))]
+
+
+def check_every_address_is_refused():
+    # This holds the port, so that even a server that didn't refuse couldn't listen beyond loopback.
+    with socket.socket(socket.AF_INET, socket.SOCK_DGRAM) as held:
+        held.bind(ADDRESS)
+        for host in ["0.0.0.0", "", "[::]", "::", "0", "[::ffff:0.0.0.0]"]:
+            command = command_line(host, "refused")
+            ended = subprocess.run(command, env=ENV, capture_output=True, timeout=30)
+            assert ended.returncode == 2 and ended.stdout == b"", ended
+            assert b"needs an exact address" in ended.stderr, ended
+            assert not os.path.exists("refused"), ended
 
 
 def check_survey():
@@ -144,5 +159,6 @@ def check_largest():
         assert len(ask("versions")) == 200 and len(ask("tallies 199")) == 40
 
 
+check_every_address_is_refused()
 check_survey()
 check_largest()
