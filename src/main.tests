@@ -237,6 +237,26 @@ test "a refusal is final for its ticket, so the report can safely be sent with a
   })
 }
 
+test "a report outlasts a slip in publishing, and is mismatched only once the questions are fixed" {
+  with_server(() => {
+    expect ask("publish 2 trail:rim trail:falls") == "ok 0"
+    early = get_ticket()
+    expect send_report(early, "2 25 yny") == "unpublished"
+    expect ask("tallies 2") == "ok 0"
+
+    expect ask("publish 2 trail:rim trail:falls trail:cave") == "ok 0"
+    expect send_report(early, "2 25 yny") == "unpublished"
+    expect submit("2 25 yny") == "counted"
+    expect ask("tallies 2") == "ok 1\nflip 25 reports 1 yeses 1 0 1"
+
+    expect submit("2 25 yn") == "mismatched"
+    expect submit("2 30 yn") == "mismatched"
+    expect ask("publish 3 trail:rim") == "ok 0"
+    expect submit("3 25 yn") == "unpublished"
+    expect submit("3 9 yn") == "reliable"
+  })
+}
+
 test "phones that report at once each get their own verdict, and copies count once" {
   with_survey(() => {
     reports = ["1 25 yn", "9 25 yn", "1 25 yy", "1 25 y"]
