@@ -368,6 +368,33 @@ test "a correction that races with the first report never changes what the repor
   })
 }
 
+test "whatever fails, a phone isn't told to forget a report that a correction then makes fit" {
+  with_survey(() => {
+    (fitting, short) = (get_ticket(), get_ticket())
+    delay = each(0ms, 100ms, 300ms)
+    wait(1s)
+    (_, verdict) = simulate(
+      () => tasks.all(
+        () => {
+          _ = tasks.sleep(delay)
+          send_report(fitting, "1 25 yn", phone: "other phone")
+        },
+        () => {
+          _ = tasks.sleep(50ms)
+          send_report(short, "1 25 y")
+        },
+      )
+    )
+
+    power_loss()
+    start([])
+    if verdict == "mismatched" {
+      expect ask("publish 1 trail:rim")
+        == "error that version has reports, so its questions can't change"
+    }
+  })
+}
+
 test "a shutdown saves and confirms the reports that have arrived" {
   with_survey(() => {
     ticket = get_ticket()

@@ -144,6 +144,9 @@ pub fn State.count_all(edit self, reports: [Report]) -> List<Outcome> {
   claim @is_exactly_after(old self, reports)
   claim @keeps_answers_of(old self)
 
+  // A phone forgets a mismatched report, so that's only said once no correction could make it fit.
+  claim every i, report in reports { result[i] is not :mismatched or @can_never_fit(report) }
+
   var outcomes = List<Outcome>()
   for done, report in reports {
     invariant outcomes.size == done
@@ -155,6 +158,12 @@ pub fn State.count_all(edit self, reports: [Report]) -> List<Outcome> {
   }
 
   outcomes
+}
+
+spec fn State.can_never_fit(self, report: Report) -> Bool {
+  every questions: Questions {
+    questions.size != report.answers.size or not @may_publish(report.version, questions)
+  }
 }
 
 spec fn State.keeps_answers_of(self, before: State) -> Bool {
