@@ -16,9 +16,6 @@
 - **Is losing a report better than counting it twice?** Telling which is which after a restart would
   take a stored record of each report. So one that's in flight then is answered `unsure`, and dropped.
   That's so even after a clean restart, for a ticket that was never used.
-- **Should phones keep a `mismatched` report?** They forget it, so a version that's published with a
-  question missing loses every report until it's corrected. One report that fits the mistake, even a
-  forged one, makes it permanent. The alternative is to say `unpublished` until the first report.
 
 ## Rules that must always hold
 1. Nobody's own answers or address are stored. Only running tallies are, and no batch is saved until
@@ -32,12 +29,16 @@
 7. Rangers aren't told that one trail or page is ahead of another when it's too close to call.
 8. A further report never increases a question's margin, before that's rounded or cut off at 0 and 100%.
 9. The server never takes phones' reports in a way that remembers their addresses.
+10. No phone is told to forget a report for its number of answers while its version can still be
+    corrected.
 
 ## Other rules
 - An estimate that noise takes below 0% or above 100% is shown at that end, with its usual margin.
 - Places with the same estimate are listed by name. A question with no reports comes last, unranked.
 - Reports are saved in batches, so a verdict takes about 200 ms. A copy that arrives meanwhile gets no
   reply of its own.
+- A report with the wrong number of answers that's in the same batch as its version's first report may
+  be `unpublished` or `mismatched`.
 - While earlier tallies can't be erased from the disk, every report is answered `unsaved`.
 - Every copy of a report gets its ticket's first verdict, or `unsure` once the ticket has expired.
 - Versions and tallies can't be removed or reset. To start afresh, use another data folder.

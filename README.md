@@ -58,6 +58,9 @@ isn't encrypted, so keep this port on a private network.
 | `usage trails`, `usage pages` | Shows the table above |
 | `quit` | Closes the connection |
 
+**Check `versions` before a guide goes out.** A version's first report fixes its questions for good, even
+if they're wrong, and phones whose guide has another number of questions then forget their reports.
+
 A version is a number from 0 to 4294967295, and a name is 1 to 64 of `a-z`, `0-9` and `-`. There's room
 for 200 versions, 500 questions in each, and 2,000 different questions in all.
 
@@ -80,8 +83,10 @@ addresses in memory. So the server refuses to start with one, and exits with sta
 |-|-|-|
 | `counted` | It's in the tally, on disk | Forgets the report |
 | `unsure` | It may or may not have been counted | Forgets it, as it does if no reply ever comes |
-| `unsaved`, `unpublished` | The server couldn't save it, or doesn't know the version | Tries later, with a new ticket |
-| `mismatched`, `reliable`, `invalid` | It has the wrong number of answers, a FLIP under 10, or another fault | Forgets it |
+| `unsaved` | The server couldn't save it | Tries later, with a new ticket |
+| `unpublished` | The server doesn't know the version, or it has the wrong number of answers for a version that has no reports yet | Tries later, with a new ticket |
+| `mismatched` | It has the wrong number of answers for a version that has reports | Forgets it |
+| `reliable`, `invalid` | It has a FLIP under 10, or another fault | Forgets it |
 
 Anything else gets no reply. Flipping makes each answer deniable, but many answers together still say
 something about a route, and they travel unencrypted. So a long questionnaire calls for a higher FLIP.
@@ -94,6 +99,9 @@ saved whole or not at all, and the libraries' word for what they do.
 - A batch adds exactly its reports' answers to the tallies for their own versions and flip
   probabilities, and changes no other. A report is counted just when its version is published and has
   that many questions.
+- A report with the wrong number of answers is `mismatched` if its version had reports before the batch,
+  and `unpublished` if it still has none after it. It's never `mismatched` while a correction could make
+  it fit.
 - A report joins a batch just when its ticket is good and no copy of it is waiting. No ticket's report
   goes to the store twice. A used ticket never becomes usable again.
 - Each ticket in a batch gets its own report's verdict, which is addressed to the phone that sent it.

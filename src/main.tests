@@ -187,6 +187,7 @@ test "confirmed reports are tallied by flip probability, and survive a power fai
 
 test "a report that can't be used is refused with the reason, and junk gets no reply" {
   with_survey(() => {
+    expect submit("1 25 nn") == "counted"
     expect submit("2 25 yn") == "unpublished"
     expect submit("1 25 y") == "mismatched"
     expect submit("1 25 ynn") == "mismatched"
@@ -195,7 +196,7 @@ test "a report that can't be used is refused with the reason, and junk gets no r
     expect transmit("stranger", "hello") == ""
     expect transmit("stranger", [0xff, 0]) == ""
     expect transmit("stranger", "hello".pad_end(1_201)) == ""
-    expect ask("tallies 1") == "ok 0"
+    expect ask("tallies 1") == "ok 1\nflip 25 reports 1 yeses 0 0"
   })
 }
 
@@ -259,6 +260,7 @@ test "a report outlasts a slip in publishing, and is mismatched only once the qu
 
 test "phones that report at once each get their own verdict, and copies count once" {
   with_survey(() => {
+    expect submit("1 25 nn") == "counted"
     reports = ["1 25 yn", "9 25 yn", "1 25 yy", "1 25 y"]
     tickets = reports.map(_ => get_ticket())
     verdicts = simulate(only: [], () => tasks.map_index(8, i => {
@@ -270,7 +272,7 @@ test "phones that report at once each get their own verdict, and copies count on
       expect send_report(tickets[i], reports[i]) == expected
     }
 
-    expect ask("tallies 1") == "ok 1\nflip 25 reports 2 yeses 2 1"
+    expect ask("tallies 1") == "ok 1\nflip 25 reports 3 yeses 2 1"
   })
 }
 
@@ -361,7 +363,7 @@ test "a correction that races with the first report never changes what the repor
     )
 
     if reply == "ok 0" {
-      expect verdict == "mismatched" and ask("tallies 1") == "ok 0"
+      expect verdict == "unpublished" and ask("tallies 1") == "ok 0"
     } else {
       expect verdict == "counted" and ask("versions") == "ok 1\n1 trail:rim page:bears"
     }
@@ -480,7 +482,8 @@ test "the tallies are always those of the confirmed reports" (steps: Steps) {
         :send(visit) | :send_to_full_disk(visit) => {
           fits = visit.answers().size == question_count
           is_full = fits and step is :send_to_full_disk(_)
-          verdict = if is_full { "unsaved" } else if fits { "counted" } else { "mismatched" }
+          misfit = if counted.is_empty() { "unpublished" } else { "mismatched" }
+          verdict = if is_full { "unsaved" } else if fits { "counted" } else { misfit }
           ticket = get_ticket()
           if is_full { set_disk_fault(:full) }
           expect send_report(ticket, visit.report()) == verdict

@@ -199,8 +199,7 @@ fn save(reports: [Report]) -> List<Verdict> {
 
   outcomes = database.change(rules.no_caller(), (state, _) => {
     claim state.is_exactly_after(old state, reports)
-    claim result.size == reports.size
-    claim every i, report in reports { result[i] == (old state).outcome_for(report) }
+    claim state.has_outcomes(old state, reports, result)
 
     state.count_all(reports)
   }) catch e {

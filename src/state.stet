@@ -111,12 +111,28 @@ spec fn State.is_asked_by(self, version: Version, asked: Question) -> Bool {
 // One phone's randomized answers, which exist only until they've been added to a tally.
 pub data Report { version: Version, flip: Flip, answers: List<Bool> }
 
-// `mismatched` means that the version has a different number of questions.
+// `mismatched` means that the version has a different number of questions, and has reports. Until
+// it has any it can still be corrected, so such a report is `unpublished`.
 pub type Outcome = counted | unpublished | mismatched
 
 pub spec fn State.outcome_for(self, report: Report) -> Outcome {
   published = @versions.row(report.version) else return :unpublished
-  if published.questions.size == report.answers.size { :counted } else { :mismatched }
+  if published.questions.size == report.answers.size { return :counted }
+  if published.tallies.is_empty() { :unpublished } else { :mismatched }
+}
+
+// Each of a batch's outcomes is what it would have been before the batch, except that a report may
+// be mismatched because the batch itself has its version's first report.
+pub spec fn State.has_outcomes(
+  self,
+  before: State,
+  reports: [Report],
+  outcomes: [Outcome],
+) -> Bool {
+  outcomes.size == reports.size and every i, report in reports {
+    outcomes[i] == before.outcome_for(report)
+      or (outcomes[i] is :mismatched and @outcome_for(report) is :mismatched)
+  }
 }
 
 fn State.count(edit self, report: Report) -> Outcome {
@@ -130,17 +146,21 @@ fn State.count(edit self, report: Report) -> Outcome {
     identical(self, old self)
   }
 
-  question_count =
-    @versions.read(report.version, row => row.questions.size) else return :unpublished
-  if report.answers.size != question_count { return :mismatched }
+  (question_count, has_reports) = @versions.read(
+    report.version,
+    row => (row.questions.size, row.has_reports()),
+  ) else return :unpublished
+  if report.answers.size != question_count {
+    return if has_reports { :mismatched } else { :unpublished }
+  }
+
   _ = @versions.update(report.version, row => row.count(report.flip, report.answers))
   :counted
 }
 
 // Counts each report in turn, and returns their outcomes in the same order.
 pub fn State.count_all(edit self, reports: [Report]) -> List<Outcome> {
-  claim result.size == reports.size
-  claim every i, report in reports { result[i] == (old self).outcome_for(report) }
+  claim @has_outcomes(old self, reports, result)
   claim @is_exactly_after(old self, reports)
   claim @keeps_answers_of(old self)
 
@@ -149,8 +169,7 @@ pub fn State.count_all(edit self, reports: [Report]) -> List<Outcome> {
 
   var outcomes = List<Outcome>()
   for done, report in reports {
-    invariant outcomes.size == done
-    invariant every i in 0..done { outcomes[i] == (old self).outcome_for(reports[i]) }
+    invariant @has_outcomes(old self, reports[..done], outcomes)
     invariant @is_exactly_after(old self, reports[..done])
     invariant @keeps_answers_of(old self)
 

@@ -52,9 +52,10 @@ test "a batch's outcomes are in its order, and a refused report doesn't affect t
     Report { version: 1, flip: 25, answers: [true, false] },
     Report { version: 2, flip: 25, answers: [true, true] },
     Report { version: 1, flip: 25, answers: [true, false] },
+    Report { version: 1, flip: 25, answers: [true] },
   ])
 
-  expect outcomes == [:mismatched, :counted, :unpublished, :counted]
+  expect outcomes == [:unpublished, :counted, :unpublished, :counted, :mismatched]
   expect state.counts(1, 25) == "[2, 0] of 2"
 }
 
