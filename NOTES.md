@@ -1,21 +1,7 @@
 # Notes
 
 ## Open questions
-- **How little flipping is too little?** The spec wants no reliable answer from anyone, and gives no
-  number. A report has to flip at least 10% of the time, or it's refused. That hides one answer, and
-  not a route: at 10%, a report tells two routes that differ in ten answers apart 999 times in 1,000.
-  The alternative is a higher minimum, or one that rises with the number of questions.
-- **May a tally hold just one report?** Exact tallies mean that the first report in a group is the
-  whole tally, and that a ranger who reads a tally before and after a report can subtract. What that
-  shows is still randomized, and has no sender. Hiding it would take inexact or delayed tallies, so
-  it isn't hidden. Two backups can be subtracted in the same way, and so can the store's files while
-  a failing disk keeps the tallies from before the last batch.
-- **Should forged reports be kept out?** Phones have no identity, so anyone who can reach the UDP
-  port can make reports up. Limiting each sender would mean remembering addresses, so nothing does.
-  One hello is enough for any number of reports, and they can't be taken out again.
-- **Is losing a report better than counting it twice?** Telling which is which after a restart would
-  take a stored record of each report. So one that's in flight then is answered `unsure`, and dropped.
-  That's so even after a clean restart, for a ticket that was never used.
+None.
 
 ## Rules that must always hold
 1. Nobody's own answers or address are stored. Only running tallies are, and no batch is saved until
@@ -33,6 +19,15 @@
     corrected.
 
 ## Other rules
+- The least flip is 10%, whatever the number of questions. That hides one answer, and not a route: at
+  10%, a report tells two routes that differ in ten answers apart 999 times in 1,000.
+- A tally may hold one report, and rangers may read it at any time. So reading it before and after a
+  report, or comparing two backups, shows that report's randomized answers, with no sender. That's
+  the limit of rule 1.
+- Forged reports aren't kept out. Anyone who can reach the UDP port can make up any number of them,
+  and they count like any others.
+- Losing a report at a restart, even a clean one, is better than counting it twice. So any ticket from
+  before the restart is answered `unsure`, even if it was never used.
 - An estimate that noise takes below 0% or above 100% is shown at that end, with its usual margin.
 - Places with the same estimate are listed by name. A question with no reports comes last, unranked.
 - Reports are saved in batches, so a verdict takes about 200 ms. A copy that arrives meanwhile gets no
