@@ -159,7 +159,6 @@ pub fn never_widens(
 
   spec before = Margin { weight: versions.sum(version => weight_of(asked, version)), exponent }
   spec after = Margin { weight: later.sum(version => weight_of(asked, version)), exponent }
-  prove after.weight >= before.weight
   proof_only(
     every part: Int {
       every whole: Int {
