@@ -130,8 +130,8 @@ spec fn Estimate.follows_from(
 
 // This is Hoeffding's bound, which holds for any number of reports and any mix of tallies. It
 // covers both the flips and the chance of which visitors happened to report. If they weigh W, the
-// chance that the share is off by m in one direction is at most exp(-2 * W * m^2).
-// The margin is the m that makes this exp(-exponent), where `exponent` is in millionths.
+// chance that the share is off by m in one direction is at most exp(-2 * W * m^2). The margin is
+// the m that makes this exp(-exponent), where `exponent` is in millionths.
 spec data Margin { weight: Int, exponent: Int }
 
 // Whether the margin, before any rounding, is no more than `part / whole`.
@@ -181,7 +181,7 @@ fn Evidence.estimate(self, list_size: Size) -> Estimate? {
 
   // The true share is from 0 to 100%, so this clamp can only bring an estimate closer to it.
   center = 1_000 * @users.clamp(0, @weight)
-  tenth = @weight
+  tenth = @weight  // This is 0.1%, in the same units as `center`.
   share = Share((center + tenth / 2) / tenth)
 
   limit = @weight * full_weight * caution(list_size)
