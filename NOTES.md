@@ -24,6 +24,8 @@ None.
 - A tally may hold one report, and rangers may read it at any time. So reading it before and after a
   report, or comparing two backups, shows that report's randomized answers, with no sender. That's
   the limit of rule 1.
+- The very latest sender's address can stay in the process's memory until the next datagram overwrites
+  it. That's the limit of rule 9.
 - Forged reports aren't kept out. Anyone who can reach the UDP port can make up any number of them,
   and they count like any others.
 - Losing a report at a restart, even a clean one, is better than counting it twice. So any ticket from
