@@ -1,7 +1,10 @@
 # Notes
 
 ## Open questions
-None.
+- Should `begin` also look at each tally? It only asks for 100 reports in the whole season. So if one
+  visitor has a version or a flip to themselves, as a late phone with an old guide may, the ended season
+  keeps a tally of just their randomized answers for good. For now that's taken to be within the limit
+  of rule 1, below, since refusing would let one such phone hold a season open.
 
 ## Rules that must always hold
 1. Nobody's own answers or address are stored. Only running tallies are, and no batch is saved until
@@ -11,21 +14,26 @@ None.
    probability, and no report is counted twice.
 4. Each tally is corrected with its own flip probability.
 5. A question that a visitor's guide didn't ask never counts as their no.
-6. Answers keep their meaning: a version's questions can't change once it has a report.
+6. Answers keep their meaning: a version's questions can't change once it has a report in any season.
 7. Rangers aren't told that one trail or page is ahead of another when it's too close to call.
 8. A further report never increases a question's margin, before that's rounded or cut off at 0 and 100%.
 9. The server never takes phones' reports in a way that remembers their addresses.
 10. No phone is told to forget a report for its number of answers while its version can still be
     corrected.
+11. Once a season has ended, its tallies and tables never change, whatever is reported or published, and
+    through any crash.
+12. Every counted report is in exactly one season, so the seasons add up to the whole.
+13. Rangers aren't told that use went up or down when it's too close to call, or when a season didn't ask.
+14. No season ends with fewer than 100 reports.
 
 ## Other rules
 - The least flip is 10%, whatever the number of questions. That hides one answer, and not a route: at
   10%, a report tells two routes that differ in ten answers apart 999 times in 1,000.
 - A tally may hold one report, and rangers may read it at any time. So reading it before and after a
-  report, or comparing two backups, shows that report's randomized answers, with no sender. That's
-  the limit of rule 1.
+  report, or comparing two backups, shows that report's randomized answers, with no sender. An ended
+  season keeps such a tally for good. That's the limit of rule 1.
 - The very latest sender's address can stay in the process's memory until the next datagram overwrites
-  it. That's the limit of rule 9.
+  it. That's the limit of rule 9, and the owner accepts it.
 - Forged reports aren't kept out. Anyone who can reach the UDP port can make up any number of them,
   and they count like any others.
 - Losing a report at a restart, even a clean one, is better than counting it twice. So any ticket from
@@ -38,5 +46,14 @@ None.
   be `unpublished` or `mismatched`.
 - While earlier tallies can't be erased from the disk, every report is answered `unsaved`.
 - Every copy of a report gets its ticket's first verdict, or `unsure` once the ticket has expired.
-- Versions and tallies can't be removed or reset. To start afresh, use another data folder.
-- Any ranger may publish. A wrong token, an unknown command or ten idle minutes close the connection.
+- A change that noise takes beyond 100 points is shown at that end, with its usual margin from there.
+- A report that's waiting in a batch when `begin` comes is counted in the new season, and doesn't count
+  towards the old one's 100.
+- An empty season can't be renamed to an ended season's name. Its own old name is free again, and it can
+  be renamed even if it's the 120th.
+- `tallies VERSION SEASON` is `ok 0` for any published version with no reports in that season, even one
+  that was published after it ended.
+- Versions, ended seasons and tallies can't be removed or reset. To start afresh, use another data
+  folder.
+- Any ranger may publish or begin a season. A wrong token, an unknown command or ten idle minutes close
+  the connection.
