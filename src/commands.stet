@@ -2,10 +2,10 @@
 import cores
 import error
 import server/rules
-import ./question { Kind }
+import ./question { Kind, Name }
 import ./questionnaire { Questionnaire, Questions, Version, max_questions }
 import ./ranking
-import ./state { PublishRefusal, State, database }
+import ./state { BeginRefusal, PublishRefusal, State, database }
 import ./usage_table
 
 // Why a command wasn't carried out, in words for the ranger.
@@ -14,6 +14,8 @@ pub data Refusal { message: Text }
 pub type Command =
   | publish(version: Version, questions: Questions)
   | versions
+  | begin(Name)
+  | seasons
   | tallies(Version)
   | usage(Kind)
 
@@ -23,6 +25,10 @@ pub fn parse(words: [Str]) -> Command? fails Refusal {
     ["publish", version, _, ..] => :publish(parse_version(version), parse_questions(words[2..]))
     ["publish", ..] => fail Refusal { message: "write publish VERSION QUESTION..." }
     ["versions"] => :versions
+    ["begin", name] => :begin(parse_season(name))
+    ["begin", ..] => fail Refusal { message: "write begin NAME" }
+    ["seasons"] => :seasons
+    ["seasons", ..] => fail Refusal { message: "write seasons by itself" }
     ["tallies", version] => :tallies(parse_version(version))
     ["tallies", ..] => fail Refusal { message: "write tallies VERSION" }
     ["usage", "trails"] => :usage(:trail)
@@ -35,6 +41,12 @@ pub fn parse(words: [Str]) -> Command? fails Refusal {
 fn parse_version(word: Str) -> Version fails Refusal {
   questionnaire.parse_version(word)
     else fail Refusal { message: "a version is a number from 0 to {Version.max_value()}" }
+}
+
+fn parse_season(word: Str) -> Name fails Refusal {
+  Name.of(word) else fail Refusal {
+    message: "a season's name is 1 to {question.max_name_size} of a-z, 0-9 and -",
+  }
 }
 
 fn parse_questions(words: [Str]) -> Questions fails Refusal {
@@ -56,17 +68,32 @@ pub fn run(command: Command) -> List<Text> fails Refusal {
     :versions => database.state().versions.all().map(row => {
       "{row.key()} {row.value().questions.map(asked => asked.word()).join(" ")}"
     })
-    :usage(kind) => usage_lines(kind)
+    :begin(name) => {
+      begin(name)
+      []
+    }
+    :seasons => work_out(saved => season_lines(saved))
+    :usage(kind) => work_out(saved => usage_in(saved, kind))
     :tallies(version) => tally_lines(database.state().versions.get(version)
       else fail Refusal { message: "there's no such version" })
   }
 }
 
-// With many questions and versions this takes a while, and phones shouldn't have to wait for it.
-fn usage_lines(kind: Kind) -> List<Text> fails Refusal {
+// With many questions, versions and seasons a reply takes a while, and phones shouldn't have to
+// wait for it.
+inline fn work_out(reply: pure fn(State) -> List<Text> fails Refusal) -> List<Text> fails Refusal {
   saved = database.state()
-  cores.compute(() => usage_in(saved, kind))
+  cores.compute(() => reply(saved))
     else fail Refusal { message: "the server is busy, so try later" }
+}
+
+fn season_lines(saved: State) -> List<Text> {
+  ended = saved.ended.all().map(row => {
+    (row.value().position, "{row.key()} reports {row.value().reports()} ended")
+  })
+
+  open = "{saved.open_name} reports {saved.open_season().reports()} open"
+  ended.sorted_by(line => line.0).map(line => line.1) + [open]
 }
 
 fn usage_in(saved: State, kind: Kind) -> List<Text> {
@@ -99,6 +126,18 @@ fn publish(version: Version, questions: Questions) fails Refusal {
       error.Error(failure) => {
         Log.line("can't publish version {version}: {failure}")
         fail Refusal { message: "it may not have been saved, so publish it again" }
+      }
+    }
+  }
+}
+
+fn begin(name: Name) fails Refusal {
+  database.change(rules.no_caller(), (state, _) => state.begin(name)) catch e {
+    match e {
+      BeginRefusal(refusal) => fail Refusal { message: refusal.message }
+      error.Error(failure) => {
+        Log.line("can't begin season {name}: {failure}")
+        fail Refusal { message: "it may not have been saved, so begin it again" }
       }
     }
   }

@@ -15,9 +15,10 @@ import ./phones
 import ./rangers
 import ./state { database, erase_history, store_options }
 
-// Reports are counted only by the collector, and nothing but it and publishing changes the store.
+// Reports are counted only by the collector, and nothing changes the store but it, publishing and
+// beginning a season.
 claim never uses state.State.count_all except [phones.collect]
-claim never uses saved_state.Database.change except [phones.save, commands.publish]
+claim never uses saved_state.Database.change except [phones.save, commands.publish, commands.begin]
 
 // Commands come only from a ranger's connection, which has to sign in first.
 claim never uses commands.run except [rangers.handle_connection]

@@ -621,6 +621,73 @@ test "noisy reports by themselves rule nothing out" {
   })
 }
 
+// ## Seasons
+
+// Starts the server with a spring that has ended, and a summer that has no reports.
+fn with_spring(scenario: fn()) {
+  with_server(() => {
+    expect ask("seasons") == "ok 1\nfirst reports 0 open"
+    expect ask("begin spring") == "ok 0"
+    expect ask("seasons") == "ok 1\nspring reports 0 open"
+    expect ask("publish 1 trail:rim trail:falls trail:lake trail:mill") == "ok 0"
+    send_crowd(1, 10, 3_000, [1_740, 1_020, 780, 540])
+    expect ask("begin summer") == "ok 0"
+    scenario()
+  })
+}
+
+test "a season is begun once, a refusal changes nothing, and both survive a power failure" {
+  with_spring(() => {
+    expect ask("begin summer\nbegin spring\nbegin Autumn\nbegin\nbegin a b\nseasons a\nseasons")
+      == """
+        ok 0
+        error that season has ended
+        error a season's name is 1 to 64 of a-z, 0-9 and -
+        error write begin NAME
+        error write begin NAME
+        error write seasons by itself
+        ok 2
+        spring reports 3000 ended
+        summer reports 0 open
+        """
+
+    power_loss()
+    start([])
+    expect ask("seasons") == "ok 2\nspring reports 3000 ended\nsummer reports 0 open"
+  })
+}
+
+test "a season can't end until it has 100 reports, and seasons are listed oldest first" {
+  with_spring(() => {
+    for count in [1, 98] {
+      send_crowd(1, 25, Size(count), [0, 0, 0, 0])
+      expect ask("begin autumn") == "error the open season needs 100 reports before it can end"
+      expect ask("begin summer") == "ok 0"
+    }
+
+    expect submit("1 25 nnnn") == "counted"
+    expect ask("begin autumn") == "ok 0"
+    send_crowd(1, 25, 101, [0, 0, 0, 0])
+    expect ask("begin first") == "ok 0"
+    expect ask("seasons") == """
+      ok 4
+      spring reports 3000 ended
+      summer reports 100 ended
+      autumn reports 101 ended
+      first reports 0 open
+      """
+  })
+}
+
+test "a season that can't be saved isn't confirmed" {
+  with_spring(() => {
+    send_crowd(1, 25, 100, [0, 0, 0, 0])
+    set_disk_fault(:full)
+    expect ask("begin autumn") == "error it may not have been saved, so begin it again"
+    expect ask("seasons") == "ok 2\nspring reports 3000 ended\nsummer reports 100 open"
+  })
+}
+
 // ## What's stored
 
 // Counts the copies of version 1's row in the store's files, by a question that's saved with it.
@@ -699,11 +766,13 @@ test "different answers with the same totals leave the same rows, and no trace o
       expect scenarios.count_writes_containing(ticket) == 0
     }
 
-    // The tables whose names begin with "kit_" are the store's own.
+    // The tables whose names begin with "kit_" are the store's own. The open season has just a
+    // name.
     rows = scenarios.stored_rows().filter(row => not row.table.starts_with("kit_"))
     questions = `[{"name":"rim","kind":"trail"},{"name":"bears","kind":"page"}]`
     tallies = `{"25":{"yeses":[1,1],"reports":2}}`
-    expect rows.map(row => row.value) == ["\{\"questions\":{questions},\"tallies\":{tallies}}"]
+    expect rows.map(row => row.value)
+      == [`"first"`, "\{\"questions\":{questions},\"tallies\":{tallies}}"]
     expect scenarios.count_writes_containing("127.0.0.1") == 0
     expect since.log_lines().is_empty()
   })

@@ -1,15 +1,20 @@
 // All that's stored, and the rules that every change to it has to follow.
 import server/saved_state
 import server/store
-import ./question { Question }
+import ./question { Name, Question }
 import ./questionnaire { Questionnaire, Questions, Version }
-import ./tally { Flip }
+import ./season { Season, max_seasons, min_reports }
+import ./tally { Flip, Tallies }
 
 const max_versions = 200
 const max_different_questions = 2_000
 
+// `versions` has the tallies of all seasons together, and `ended` has each ended season's part of
+// them. The rest is the open season's, so counting a report needn't know about seasons.
 pub type State {
   pub readonly versions: store.Table<Version, Questionnaire> = store.Table(max_rows: max_versions),
+  pub readonly ended: store.Table<Name, Season> = store.Table(),
+  pub readonly open_name: Name = "first",
 }
 
 pub State is store.Tables
@@ -42,6 +47,18 @@ pub State is saved_state.Stored {
 
     kept = tx.keeps_rule("a version with reports keeps its questions and its counts", only_counts)
     proved require kept
+
+    untouched = after.ended.all_old_rows(before.ended, _ => false)
+    kept_ended = tx.keeps_rule("an ended season never changes", untouched)
+    proved require kept_ended
+
+    large_enough = after.ended.all_changes(before.ended, (_, _, later) => {
+      added = later else return true
+      added.reports() >= 100  // README.md promises this, whatever the constant says.
+    })
+
+    kept_size = tx.keeps_rule("no season ends with only a few reports", large_enough)
+    proved require kept_size
   }
 }
 
@@ -222,4 +239,48 @@ spec fn State.reports_in(self, version: Version, flip: Flip) -> Int {
 
 spec fn State.yeses_in(self, version: Version, flip: Flip, position: Size) -> Int {
   @versions.row(version)?.tallies.get(flip)?.yeses.get(position) else 0
+}
+
+pub table BeginRefusal | message: Str {
+  has_ended            | "that season has ended"
+  too_few_reports      | "the open season needs 100 reports before it can end"
+  too_many_seasons     | "there's no room for another season"
+}
+
+// Ends the open season and opens another, or just renames one that has no reports. Repeating it
+// does no harm.
+pub fn State.begin(edit self, take name: Name) fails BeginRefusal {
+  if name == @open_name { return }
+  if @ended.has(name) { fail :has_ended }
+
+  ending = @open_season()
+  reports = ending.reports()
+  if reports > 0 {
+    if reports < min_reports { fail :too_few_reports }
+    if @ended.size() + 1 >= max_seasons { fail :too_many_seasons }
+    @ended.insert(@open_name, ending)
+  }
+
+  @open_name = name
+}
+
+// Returns the open season as it stands.
+pub fn State.open_season(self) -> Season {
+  var tallies = Map<Version, Tallies>()
+  for version in @versions.all().keys() {
+    left = @open_tallies(version)
+    if not left.is_empty() { tallies[version] = left }
+  }
+
+  Season { position: @ended.size(), tallies }
+}
+
+// Returns what's left of a version's tallies once each ended season has had its part.
+fn State.open_tallies(self, version: Version) -> Tallies {
+  var left = @versions.read(version, published => published.tallies) else Map()
+  for row in @ended.all() {
+    if row.value().tallies.get(version) is some(part) { tally.subtract(edit left, part) }
+  }
+
+  left
 }

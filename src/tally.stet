@@ -66,3 +66,24 @@ pub fn Tally.follows(self, before: Tally) -> Bool {
 
   true
 }
+
+// Takes out reports that were counted in this tally.
+fn Tally.subtract(edit self, part: Tally) {
+  require @follows(part)
+
+  @yeses = List.filled_by(@yeses.size, i => Size(@yeses[i] - part.yeses[i]))
+  @reports -= part.reports
+}
+
+// One version's tallies. A flip probability that has no reports has no tally.
+pub type Tallies = Map<Flip, Tally>
+
+pub fn total_reports(tallies: Tallies) -> Int { tallies.map((_, counts) => counts.reports).sum() }
+
+// Takes out reports that were counted in these tallies.
+pub fn subtract(edit tallies: Tallies, part: Tallies) {
+  for flip, counts in part {
+    tallies[flip].subtract(counts)
+    if tallies[flip].reports == 0 { tallies.swap_remove(flip) }
+  }
+}

@@ -1,0 +1,18 @@
+// A season's part of the tallies.
+import server/store
+import ./questionnaire { Version }
+import ./tally { Tallies }
+
+pub const max_seasons = 120  // This includes the open one.
+
+// A smaller season would set a few visitors apart for good.
+pub const min_reports = 100
+
+// `position` is the number of seasons before it. `tallies` has the versions with reports in it.
+pub data Season { position: Size, tallies: Map<Version, Tallies> }
+
+pub Season is store.Row, Equal
+
+pub fn Season.reports(self) -> Int {
+  @tallies.map((_, tallies) => tally.total_reports(tallies)).sum()
+}
