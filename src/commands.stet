@@ -6,18 +6,20 @@ import ./question { Kind, Name }
 import ./questionnaire { Questionnaire, Questions, Version, max_questions }
 import ./ranking
 import ./state { BeginRefusal, PublishRefusal, State, database }
+import ./tally { Tallies }
 import ./usage_table
 
 // Why a command wasn't carried out, in words for the ranger.
 pub data Refusal { message: Text }
 
+// A command that names no season reads all of them together.
 pub type Command =
   | publish(version: Version, questions: Questions)
   | versions
   | begin(Name)
   | seasons
-  | tallies(Version)
-  | usage(Kind)
+  | tallies(version: Version, season: Name?)
+  | usage(kind: Kind, season: Name?)
 
 // Returns none if the first word doesn't name a command.
 pub fn parse(words: [Str]) -> Command? fails Refusal {
@@ -29,10 +31,10 @@ pub fn parse(words: [Str]) -> Command? fails Refusal {
     ["begin", ..] => fail Refusal { message: "write begin NAME" }
     ["seasons"] => :seasons
     ["seasons", ..] => fail Refusal { message: "write seasons by itself" }
-    ["tallies", version] => :tallies(parse_version(version))
-    ["tallies", ..] => fail Refusal { message: "write tallies VERSION" }
-    ["usage", "trails"] => :usage(:trail)
-    ["usage", "pages"] => :usage(:page)
+    ["tallies", version, ..] => :tallies(parse_version(version), parse_any_season(words[2..]))
+    ["tallies"] => fail Refusal { message: "write tallies VERSION" }
+    ["usage", "trails", ..] => :usage(:trail, parse_any_season(words[2..]))
+    ["usage", "pages", ..] => :usage(:page, parse_any_season(words[2..]))
     ["usage", ..] => fail Refusal { message: "write usage trails, or usage pages" }
     else => none
   }
@@ -46,6 +48,14 @@ fn parse_version(word: Str) -> Version fails Refusal {
 fn parse_season(word: Str) -> Name fails Refusal {
   Name.of(word) else fail Refusal {
     message: "a season's name is 1 to {question.max_name_size} of a-z, 0-9 and -",
+  }
+}
+
+fn parse_any_season(words: [Str]) -> Name? fails Refusal {
+  match words {
+    [] => none
+    [name] => parse_season(name)
+    else => fail Refusal { message: "name one season, or none" }
   }
 }
 
@@ -73,9 +83,8 @@ pub fn run(command: Command) -> List<Text> fails Refusal {
       []
     }
     :seasons => work_out(saved => season_lines(saved))
-    :usage(kind) => work_out(saved => usage_in(saved, kind))
-    :tallies(version) => tally_lines(database.state().versions.get(version)
-      else fail Refusal { message: "there's no such version" })
+    :usage(kind, season) => work_out(saved => usage_in(saved, kind, season))
+    :tallies(version, season) => tally_lines(find_tallies(database.state(), version, season))
   }
 }
 
@@ -96,23 +105,46 @@ fn season_lines(saved: State) -> List<Text> {
   ended.sorted_by(line => line.0).map(line => line.1) + [open]
 }
 
-fn usage_in(saved: State, kind: Kind) -> List<Text> {
-  // The table is of the kind that was asked for, and takes in every version once.
+fn check_season(saved: State, name: Name) fails Refusal {
+  if not saved.has_season(name) { fail Refusal { message: "there's no such season" } }
+}
+
+fn usage_in(saved: State, kind: Kind, season: Name?) -> List<Text> fails Refusal {
+  // The table is of the kind that was asked for. It takes in the season that was named, or else
+  // every version once.
   claim before ranking.of(ranked_kind, versions) {
-    ranked_kind == kind and identical(versions, saved.versions.entries().map(row => row.1))
+    ranked_kind == kind and match season {
+      some(name) => identical(versions, saved.versions_in(name))
+      none => identical(versions, saved.versions.entries().map(row => row.1))
+    }
   }
 
   claim before usage_table.lines(shown_kind, shown) {
     shown_kind == kind and last ranking.of returned ranked and identical(shown, ranked)
   }
 
-  claim usage_table.lines returned result
+  claim if succeeds { usage_table.lines returned result }
+  claim succeeds == (season is none or (season is some(name) and saved.has_season(name)))
 
-  usage_table.lines(kind, ranking.of(kind, saved.versions.all().values()))
+  chosen = if season is some(name) {
+    check_season(saved, name)
+    saved.versions_in(name)
+  } else {
+    saved.versions.all().values()
+  }
+
+  usage_table.lines(kind, ranking.of(kind, chosen))
 }
 
-fn tally_lines(published: Questionnaire) -> List<Text> {
-  published.tallies.entry_list().sorted_by(entry => entry.key).map(entry => {
+fn find_tallies(saved: State, version: Version, season: Name?) -> Tallies fails Refusal {
+  published = saved.versions.get(version) else fail Refusal { message: "there's no such version" }
+  name = season else return published.tallies
+  check_season(saved, name)
+  saved.tallies_in(name, version)
+}
+
+fn tally_lines(tallies: Tallies) -> List<Text> {
+  tallies.entry_list().sorted_by(entry => entry.key).map(entry => {
     counts = entry.value
     yeses = counts.yeses.map(count => "{count}").join(" ")
     "flip {entry.key} reports {counts.reports} yeses {yeses}"

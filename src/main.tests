@@ -688,6 +688,116 @@ test "a season that can't be saved isn't confirmed" {
   })
 }
 
+// Returns the rows of a table, without its headings or their padding.
+fn rows_of(command: Str) -> List<Text> {
+  ask(command).lines()[2..].map(line => line.words().list().join(" "))
+}
+
+fn expect_spring_usage() {
+  expect rows_of("usage trails spring") == [
+    "1 rim 60.0% 56.3% 63.7% 3000 none",
+    "2 falls 30.0% 26.3% 33.7% 3000 none",
+    "3 lake 20.0% 16.3% 23.7% 3000 none",
+    "4 mill 10.0% 6.3% 13.7% 3000 none",
+  ]
+}
+
+test "a new season has no reports, and its versions are still fixed by the last one's" {
+  with_spring(() => {
+    expect ask("tallies 1 summer") == "ok 0"
+    expect ask("publish 1 trail:rim")
+      == "error that version has reports, so its questions can't change"
+    expect submit("1 10 yn") == "mismatched"
+    expect rows_of("usage trails summer")
+      == ["falls", "lake", "mill", "rim"].map(name => "- {name} - - - 0 -")
+    expect_spring_usage()
+  })
+}
+
+test "a copy of an ended season's report is confirmed, and isn't counted in the next" {
+  with_spring(() => {
+    send_crowd(1, 25, 99, [0, 0, 0, 0])
+    ticket = get_ticket()
+    expect send_report(ticket, "1 25 ynnn") == "counted"
+    expect ask("begin autumn") == "ok 0"
+    expect send_report(ticket, "1 25 ynnn") == "counted"
+    expect ask("tallies 1 summer") == "ok 1\nflip 25 reports 100 yeses 1 0 0 0"
+    expect ask("tallies 1 autumn") == "ok 0"
+  })
+}
+
+// Goes on from `with_spring` to a summer whose new guide has the cave, and not the mill.
+fn with_summer(scenario: fn()) {
+  with_spring(() => {
+    expect ask("publish 2 trail:cave trail:rim trail:falls trail:lake") == "ok 0"
+    send_crowd(2, 25, 2_000, [700, 900, 820, 850])
+    scenario()
+  })
+}
+
+test "a season is read from its own reports, and with none named they're read together" {
+  with_summer(() => {
+    expect rows_of("usage trails summer") == [
+      "1 rim 40.0% 32.7% 47.3% 2000 2-3",
+      "2 lake 35.0% 27.7% 42.3% 2000 1,3",
+      "3 falls 32.0% 24.7% 39.3% 2000 1-2,4",
+      "4 cave 20.0% 12.7% 27.3% 2000 3",
+      "- mill - - - 0 -",
+    ]
+    expect_spring_usage()
+    expect rows_of("usage trails")[0] == "1 rim 55.9% 52.5% 59.2% 5000 none"
+    expect ask("tallies 2 spring") == "ok 0"
+
+    expect ask("publish 3 page:bears") == "ok 0"
+    expect rows_of("usage pages summer") == ["- bears - - - 0 -"]
+    expect rows_of("usage pages spring").is_empty()
+
+    // Once the summer has ended, its table leaves out what it has no reports about.
+    expect ask("begin autumn") == "ok 0"
+    expect rows_of("usage pages summer").is_empty()
+    expect rows_of("usage trails summer").size == 4
+    expect rows_of("usage trails summer")[0] == "1 rim 40.0% 32.8% 47.2% 2000 2-3"
+  })
+}
+
+test "seasons' tallies add up to the whole, and are the same once they've ended, and after a kill" {
+  with_summer(() => {
+    send_crowd(1, 10, 1_000, [500, 340, 420, 180])
+    if each(false, true) {
+      expect ask("begin autumn") == "ok 0"
+      kill()
+      start([])
+      expect ask("seasons")
+        == "ok 3\nspring reports 3000 ended\nsummer reports 3000 ended\nautumn reports 0 open"
+    }
+
+    expect ask("tallies 1 spring") == "ok 1\nflip 10 reports 3000 yeses 1740 1020 780 540"
+    expect ask("tallies 1 summer") == "ok 1\nflip 10 reports 1000 yeses 500 340 420 180"
+    expect ask("tallies 1") == "ok 1\nflip 10 reports 4000 yeses 2240 1360 1200 720"
+    expect_spring_usage()
+  })
+}
+
+// Checks that a command is refused with this reason, and that its connection stays open.
+fn expect_refusal(command: Str, reason: Str) {
+  expect ask("{command}\ntallies 1 summer") == "error {reason}\nok 0"
+}
+
+test "a season that can't be read is refused with the reason" {
+  with_spring(() => {
+    for command in ["usage trails", "usage pages", "tallies 1"] {
+      expect_refusal("{command} winter", "there's no such season")
+      expect_refusal("{command} first", "there's no such season")
+      expect_refusal("{command} Spring", "a season's name is 1 to 64 of a-z, 0-9 and -")
+      expect_refusal("{command} spring summer", "name one season, or none")
+    }
+
+    expect_refusal("tallies 2 spring", "there's no such version")
+    expect_refusal("tallies", "write tallies VERSION")
+    expect_refusal("usage spring", "write usage trails, or usage pages")
+  })
+}
+
 // ## What's stored
 
 // Counts the copies of version 1's row in the store's files, by a question that's saved with it.

@@ -1,7 +1,7 @@
 // The questions that one version of the guide asks, and the tallies of their answers.
 import server/store
 import ./question { Question }
-import ./tally { Flip, Tally }
+import ./tally { Flip, Tallies, Tally }
 
 pub const max_questions = 500  // A report then fits in a datagram that no network has to split.
 
@@ -65,6 +65,13 @@ pub fn Questionnaire.follows(self, before: Questionnaire) -> Bool {
 
   @questions == before.questions
     and before.tallies.all((flip, earlier) => @tallies.get(flip)?.follows(earlier) else false)
+}
+
+// Returns the same questions with only a part of their reports, such as one season's.
+pub fn Questionnaire.with_only(self, take part: Tallies) -> Questionnaire {
+  require part.all((flip, counts) => @tallies.get(flip)?.follows(counts) else false)
+
+  Questionnaire { questions: @questions, tallies: part }
 }
 
 pub fn parse_version(word: Str) -> Version? { Version.of(try word.parse_digits(10)) }

@@ -284,3 +284,27 @@ fn State.open_tallies(self, version: Version) -> Tallies {
 
   left
 }
+
+pub fn State.has_season(self, name: Name) -> Bool { name == @open_name or @ended.has(name) }
+
+// Returns a version's tallies in one season.
+pub fn State.tallies_in(self, name: Name, version: Version) -> Tallies {
+  require @has_season(name)
+
+  @ended.read(name, ended => ended.tallies.get(version) else Map()) else @open_tallies(version)
+}
+
+// Returns the versions that a season's tables are made from, each with just that season's reports.
+// An ended season has only those that have reports in it, so that publishing can't change it.
+pub fn State.versions_in(self, name: Name) -> List<Questionnaire> {
+  require @has_season(name)
+
+  if @ended.get(name) is some(ended) {
+    return ended.tallies.map((version, part) => {
+      published = @versions.get(version) else panic("a version with reports is never removed")
+      published.with_only(part)
+    })
+  }
+
+  @versions.all().map(row => row.value().with_only(@open_tallies(row.key())))
+}
