@@ -798,6 +798,158 @@ test "a season that can't be read is refused with the reason" {
   })
 }
 
+// Starts the server with a season named first that has just enough reports to end.
+fn with_full_season(scenario: fn()) {
+  with_survey(() => {
+    send_crowd(1, 25, 100, [0, 0])
+    scenario()
+  })
+}
+
+const all_noes = "ok 1\nflip 25 reports 100 yeses 0 0"
+
+test "a report that's waiting as a season ends is counted in the next" {
+  with_full_season(() => {
+    ticket = get_ticket()
+    wait(1s)
+    (verdict, reply) = tasks.all(
+      () => send_report(ticket, "1 25 yn"),
+      () => {
+        _ = tasks.sleep(50ms)
+        ask("begin next")
+      },
+    )
+
+    expect verdict == "counted" and reply == "ok 0"
+    expect ask("tallies 1 first") == all_noes
+    expect ask("tallies 1 next") == "ok 1\nflip 25 reports 1 yeses 1 0"
+  })
+}
+
+test "two rangers who begin the same season at once end only one" {
+  with_full_season(() => {
+    replies = simulate(only: [], () => tasks.map_index(2, _ => ask("begin next")))
+    expect replies == ["ok 0", "ok 0"]
+    expect ask("seasons") == "ok 2\nfirst reports 100 ended\nnext reports 0 open"
+  })
+}
+
+test "whatever fails as a season ends, each report is in one season, and what was confirmed stays" {
+  set_time_limit(120s)
+  with_full_season(() => {
+    ticket = get_ticket()
+    delay = each(0ms, 200ms)
+    wait(1s)
+    (verdict, replies) = simulate(
+      () => tasks.all(
+        () => send_report(ticket, "1 25 yn"),
+        () => {
+          _ = tasks.sleep(delay)
+          ask("begin next\ntallies 1 first")
+        },
+      )
+    )
+
+    power_loss()
+    start([])
+    first = ask("tallies 1 first")
+    next = ask("tallies 1 next")
+    with_report = "ok 1\nflip 25 reports 101 yeses 1 0"
+    is_in_next = next == "ok 1\nflip 25 reports 1 yeses 1 0"
+    expect first == all_noes or (first == with_report and not is_in_next)
+    expect is_in_next or next == "ok 0" or next == "error there's no such season"
+
+    was_counted = first == with_report or is_in_next
+    expect ask("tallies 1") == if was_counted { with_report } else { all_noes }
+    if verdict == "counted" { expect was_counted }
+    if verdict == "unsaved" { expect not was_counted }
+    if replies.strip_prefix("ok 0\n") is some(shown) {
+      expect next.starts_with("ok") and first.starts_with(shown)
+    }
+  })
+}
+
+// ## Seasons, against a plain list of reports for each
+
+type SeasonName = first | spring | fall
+
+// A crowd's visitors all send the same report.
+table Crowd     | visitors: Size {
+  one           | 1
+  nearly_enough | 99
+  enough        | 100
+}
+
+type SeasonStep =
+  | send(is_bold: Bool, first: Bool, second: Bool, crowd: Crowd)
+  | begin(SeasonName)
+  | publish(version: u8)
+  | crash
+
+type SeasonSteps = List<SeasonStep> where it.size <= 10
+
+// `tables` is what rangers read of it just after it ended.
+data PlainSeason { name: Str, visits: List<Visit> = [], tables: Text? = none }
+
+fn tables_of(season: Str) -> Text { ask("usage trails {season}\nusage pages {season}") }
+
+fn begin_plainly(edit seasons: List<PlainSeason>, name: SeasonName) {
+  open = seasons.size - 1
+  reports = seasons[open].visits.size
+  reply = ask("begin {name.name}")
+  is_repeat = seasons[open].name == name.name
+  is_free = seasons.all(season => season.name != name.name)
+  expect (reply == "ok 0") == (is_repeat or (is_free and not (1 <= reports <= 99)))
+  if reply != "ok 0" or is_repeat { return }
+
+  if reports == 0 {
+    seasons[open].name = name.name
+  } else {
+    seasons[open].tables = tables_of(seasons[open].name)
+    seasons.push(PlainSeason { name: name.name })
+  }
+}
+
+test "each season has its own reports, and an ended one's tables stay as they were" (
+  steps: SeasonSteps,
+) {
+  set_time_limit(120s)
+  with_survey(() => {
+    var seasons: List<PlainSeason> = [PlainSeason { name: "first" }]
+    for step in steps {
+      match step {
+        :send(is_bold, first, second, crowd) => {
+          visit = Visit { is_bold, first, second }
+          count = crowd.visitors
+          yeses = visit.answers().map(is_yes => if is_yes { Int(count) } else { 0 })
+          send_crowd(1, visit.flip(), count, yeses)
+          seasons[seasons.size - 1].visits.grow_by(count, visit)
+        }
+        :begin(name) => begin_plainly(edit seasons, name)
+        :publish(version) => {
+          expect ask("publish {Int(version) + 2} trail:rim page:p{version} trail:t{version}")
+            == "ok 0"
+        }
+        :crash => {
+          power_loss()
+          start([])
+        }
+      }
+    }
+
+    var listed = "ok {seasons.size}"
+    for season in seasons {
+      status = if season.tables is none { "open" } else { "ended" }
+      listed.add("\n{season.name} reports {season.visits.size} {status}")
+      expect ask("tallies 1 {season.name}") == tallies_of(season.visits)
+      if season.tables is some(tables) { expect tables_of(season.name) == tables }
+    }
+
+    expect ask("seasons") == listed
+    expect ask("tallies 1") == tallies_of(seasons.flat_map(season => season.visits))
+  })
+}
+
 // ## What's stored
 
 // Counts the copies of version 1's row in the store's files, by a question that's saved with it.
