@@ -1,11 +1,13 @@
 #!/usr/bin/env python3
 """Checks the built server with real sockets and files: a refused start, a survey whose truth is
-known, a kill, junk, and the most data that the limits allow. The test runner sets PROGRAM and PORT."""
+known, a kill, junk, an older data folder, and the most data that the limits allow. The test runner
+sets PROGRAM and PORT."""
 import contextlib
 import os
 import pathlib
 import random
 import select
+import shutil
 import socket
 import subprocess
 import sys
@@ -131,6 +133,26 @@ def receive_verdicts(sock, verdicts, patience):
         assert verdicts.setdefault(ticket, verdict) == verdict, "a ticket got two verdicts"
 
 
+def check_folder_from_before_seasons():
+    """The last build that had no seasons wrote this folder, with 3,000 reports at flip 10."""
+    shutil.copytree(pathlib.Path(__file__).resolve().parent / "before-seasons", "older")
+
+    def check_tables():
+        for command in ["usage trails", "usage trails first"]:
+            rows = [" ".join(line.split()) for line in ask(command)[1:]]
+            assert rows == ["1 rim 60.0% 56.6% 63.4% 3000 none", "2 falls 30.0% 26.6% 33.4% 3000 none"]
+
+    with server("older"):
+        assert ask("seasons") == ["first reports 3000 open"]
+        check_tables()
+        ask("begin second")
+        check_tables()
+
+    with server("older"):
+        assert ask("seasons") == ["first reports 3000 ended", "second reports 0 open"]
+        check_tables()
+
+
 def check_largest():
     rng = random.Random(2)
     names = [f"trail:{i:064}" for i in range(2_000)]
@@ -161,4 +183,5 @@ def check_largest():
 
 check_every_address_is_refused()
 check_survey()
+check_folder_from_before_seasons()
 check_largest()
