@@ -10,7 +10,7 @@ import ./questionnaire { Questionnaire }
 import ./tally { Flip }
 
 // What a report would weigh if nothing were flipped. This makes every weight a whole number.
-const full_weight = 100 * 100
+pub const full_weight = 100 * 100
 
 // The most that may be risked of any range in a list missing its true share.
 const risk = 0.05
@@ -22,7 +22,7 @@ pub data Estimate { low: Share, share: Share, high: Share, reports: Int } where 
 
 // What the tallies say about one question. `weight` is that of all its reports, and `users` is the
 // weight of those who used it, once corrected. Noise can take that below zero or above `weight`.
-data Evidence { reports: Size = 0, weight: i128 = 0, users: i128 = 0 }
+pub data Evidence { reports: Size = 0, weight: i128 = 0, users: i128 = 0 }
 
 spec fn report_weight(flip: Flip) -> Int { (100 - 2 * flip) * (100 - 2 * flip) }
 
@@ -83,7 +83,7 @@ fn Evidence.add_version(edit self, asked: Question, version: Questionnaire) {
   for flip, counts in version.tallies { @add_tally(flip, counts.reports, counts.yeses[position]) }
 }
 
-fn Evidence.add_tally(edit self, flip: Flip, reports: Size, yeses: Size) {
+pub fn Evidence.add_tally(edit self, flip: Flip, reports: Size, yeses: Size) {
   claim @weight == old @weight + reports * report_weight(flip)
 
   signal = 100 - 2 * flip  // This is 1 - 2p, as a percentage.
@@ -169,7 +169,7 @@ pub fn never_widens(
 }
 
 // Returns the exponent, in millionths, that shares the risk among both ends of every range.
-fn caution(list_size: Size) -> Int {
+pub fn caution(list_size: Size) -> Int {
   ((2.0 * F64(list_size) / risk).ln() * 1e6).ceil().to_int() else panic("the list isn't empty")
 }
 
