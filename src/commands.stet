@@ -2,6 +2,8 @@
 import cores
 import error
 import server/rules
+import ./comparison
+import ./comparison_table
 import ./question { Kind, Name }
 import ./questionnaire { Questionnaire, Questions, Version, max_questions }
 import ./ranking
@@ -20,6 +22,7 @@ pub type Command =
   | seasons
   | tallies(version: Version, season: Name?)
   | usage(kind: Kind, season: Name?)
+  | compare(kind: Kind, before: Name, after: Name)
 
 // Returns none if the first word doesn't name a command.
 pub fn parse(words: [Str]) -> Command? fails Refusal {
@@ -36,6 +39,9 @@ pub fn parse(words: [Str]) -> Command? fails Refusal {
     ["usage", "trails", ..] => :usage(:trail, parse_any_season(words[2..]))
     ["usage", "pages", ..] => :usage(:page, parse_any_season(words[2..]))
     ["usage", ..] => fail Refusal { message: "write usage trails, or usage pages" }
+    ["compare", "trails", a, b] => :compare(:trail, parse_season(a), parse_season(b))
+    ["compare", "pages", a, b] => :compare(:page, parse_season(a), parse_season(b))
+    ["compare", ..] => fail Refusal { message: "write compare trails A B, or compare pages A B" }
     else => none
   }
 }
@@ -84,6 +90,7 @@ pub fn run(command: Command) -> List<Text> fails Refusal {
     }
     :seasons => work_out(saved => season_lines(saved))
     :usage(kind, season) => work_out(saved => usage_in(saved, kind, season))
+    :compare(kind, a, b) => work_out(saved => comparison_in(saved, kind, a, b))
     :tallies(version, season) => tally_lines(find_tallies(database.state(), version, season))
   }
 }
@@ -134,6 +141,27 @@ fn usage_in(saved: State, kind: Kind, season: Name?) -> List<Text> fails Refusal
   }
 
   usage_table.lines(kind, ranking.of(kind, chosen))
+}
+
+fn comparison_in(saved: State, kind: Kind, a: Name, b: Name) -> List<Text> fails Refusal {
+  // The table is of the kind that was asked for, and goes from the first season to the second.
+  claim before comparison.of(compared_kind, earlier, later) {
+    compared_kind == kind
+      and identical(earlier, saved.versions_in(a))
+      and identical(later, saved.versions_in(b))
+  }
+
+  claim before comparison_table.lines(shown_kind, shown) {
+    shown_kind == kind and last comparison.of returned compared and identical(shown, compared)
+  }
+
+  claim if succeeds { comparison_table.lines returned result }
+  claim succeeds == (a != b and saved.has_season(a) and saved.has_season(b))
+
+  check_season(saved, a)
+  check_season(saved, b)
+  if a == b { fail Refusal { message: "name two different seasons" } }
+  comparison_table.lines(kind, comparison.of(kind, saved.versions_in(a), saved.versions_in(b)))
 }
 
 fn find_tallies(saved: State, version: Version, season: Name?) -> Tallies fails Refusal {

@@ -63,7 +63,7 @@ spec fn weight_of(asked: Question, version: Questionnaire) -> Int {
   version.tallies.entry_list().sum(entry => entry.value.reports * report_weight(entry.key))
 }
 
-fn gather(asked: Question, versions: [Questionnaire]) -> Evidence {
+pub fn gather(asked: Question, versions: [Questionnaire]) -> Evidence {
   claim result.reports == versions.sum(version => reports_about(asked, version))
   claim result.users == versions.sum(version => users_of(asked, version))
   claim result.weight == versions.sum(version => weight_of(asked, version))
@@ -173,7 +173,7 @@ pub fn caution(list_size: Size) -> Int {
   ((2.0 * F64(list_size) / risk).ln() * 1e6).ceil().to_int() else panic("the list isn't empty")
 }
 
-fn Evidence.estimate(self, list_size: Size) -> Estimate? {
+pub fn Evidence.estimate(self, list_size: Size) -> Estimate? {
   claim (result is none) == (@reports == 0)
   claim if result is some(found) { found.follows_from(@reports, @users, @weight, list_size) }
 

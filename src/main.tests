@@ -774,6 +774,8 @@ test "seasons' tallies add up to the whole, and are the same once they've ended,
     expect ask("tallies 1 spring") == "ok 1\nflip 10 reports 3000 yeses 1740 1020 780 540"
     expect ask("tallies 1 summer") == "ok 1\nflip 10 reports 1000 yeses 500 340 420 180"
     expect ask("tallies 1") == "ok 1\nflip 10 reports 4000 yeses 2240 1360 1200 720"
+    expect rows_of("compare trails spring summer")[3..]
+      == ["mill 10.0% 10.0% 0.0 -7.5 +7.5 too-close", "rim 60.0% 45.6% -14.4 -20.5 -8.3 down"]
     expect_spring_usage()
   })
 }
@@ -795,6 +797,58 @@ test "a season that can't be read is refused with the reason" {
     expect_refusal("tallies 2 spring", "there's no such version")
     expect_refusal("tallies", "write tallies VERSION")
     expect_refusal("usage spring", "write usage trails, or usage pages")
+  })
+}
+
+test "rangers read what changed between two seasons, in either order" {
+  with_summer(() => {
+    expect ask("compare trails spring summer") == """
+      ok 6
+      trail  before  after  change    low   high  call
+      cave        -  20.0%       -      -      -  unknown
+      falls   30.0%  32.0%    +2.0   -6.2  +10.2  too-close
+      lake    20.0%  35.0%   +15.0   +6.8  +23.2  up
+      mill    10.0%      -       -      -      -  unknown
+      rim     60.0%  40.0%   -20.0  -28.2  -11.8  down
+      """
+    expect rows_of("compare trails summer spring")[4] == "rim 40.0% 60.0% +20.0 +11.8 +28.2 up"
+    expect ask("compare pages spring summer")
+      == "ok 1\npage  before  after  change  low  high  call"
+  })
+}
+
+test "a question that neither season has reports about is compared only while one is open" {
+  with_summer(() => {
+    expect ask("publish 3 page:rim") == "ok 0"
+    expect rows_of("compare pages spring summer") == ["rim - - - - - unknown"]
+    expect ask("begin autumn") == "ok 0"
+    expect rows_of("compare pages spring summer").is_empty()
+    expect rows_of("compare trails autumn summer")[3..]
+      == ["mill - - - - - unknown", "rim - 40.0% - - - unknown"]
+  })
+}
+
+test "a change is taken from the shares before they're cut off" {
+  with_server(() => {
+    expect ask("publish 1 trail:rim") == "ok 0"
+    send_crowd(1, 25, 99, [20])
+    expect ask("begin next") == "error the open season needs 100 reports before it can end"
+    expect submit("1 25 n") == "counted"
+    expect ask("begin next") == "ok 0"
+    send_crowd(1, 25, 100, [30])
+    expect rows_of("compare trails first next") == ["rim 0.0% 10.0% +20.0 -18.5 +58.5 too-close"]
+  })
+}
+
+test "a comparison that can't be made is refused with the reason" {
+  with_spring(() => {
+    expect_refusal("compare trails spring spring", "name two different seasons")
+    expect_refusal("compare trails winter spring", "there's no such season")
+    expect_refusal("compare pages spring winter", "there's no such season")
+    expect_refusal("compare pages spring Summer", "a season's name is 1 to 64 of a-z, 0-9 and -")
+    for words in ["", "trails spring", "spring summer", "roads spring summer", "trails a b c"] {
+      expect_refusal("compare {words}", "write compare trails A B, or compare pages A B")
+    }
   })
 }
 

@@ -55,7 +55,7 @@ pub fn of(kind: Kind, versions: [Questionnaire]) -> Ranking {
 }
 
 // Returns them in alphabetical order.
-fn names_asked(kind: Kind, versions: [Questionnaire]) -> List<Name> {
+pub fn names_asked(kind: Kind, versions: [Questionnaire]) -> List<Name> {
   claim every name: Name {
     result.count_of(name) == if is_asked(Question { kind, name }, versions) { 1 } else { 0 }
   }
@@ -84,7 +84,7 @@ fn names_asked(kind: Kind, versions: [Questionnaire]) -> List<Name> {
   names.keys().sorted()
 }
 
-spec fn is_asked(asked: Question, versions: [Questionnaire]) -> Bool {
+pub spec fn is_asked(asked: Question, versions: [Questionnaire]) -> Bool {
   any version in versions { version.questions.has(asked) }
 }
 

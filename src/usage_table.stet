@@ -28,7 +28,7 @@ pub fn lines(kind: Kind, ranked: Ranking) -> List<Text> {
   formatted.lines().map(line => Text(line))
 }
 
-fn percent(share: Share) -> Text { "{share / 10}.{share % 10}%" }
+pub fn percent(share: Share) -> Text { "{share / 10}.{share % 10}%" }
 
 expect percent(0) == "0.0%" and percent(305) == "30.5%" and percent(1_000) == "100.0%"
 

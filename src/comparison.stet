@@ -1,0 +1,60 @@
+// Compares two seasons' trails or pages, each with itself.
+import ./change { Call, Change }
+import ./estimate { Share, gather }
+import ./question { Kind, Name, Question }
+import ./questionnaire { Questionnaire }
+import ./ranking { is_asked, names_asked }
+
+// A share is none if its season has no reports about the question, and then so is the change.
+pub data Row { name: Name, before: Share?, after: Share?, change: Change?, call: Call }
+
+// `before` and `after` are the versions that the two seasons' tables are made from.
+pub fn of(kind: Kind, before: [Questionnaire], after: [Questionnaire]) -> List<Row> {
+  // Each question that's in either table is listed once, and nothing else is.
+  claim every name: Name {
+    result.count(row => row.name == name)
+      == if is_asked(Question { kind, name }, before) or is_asked(Question { kind, name }, after) {
+        1
+      } else {
+        0
+      }
+  }
+
+  // Each has its own row, with a range that allows for the list's length.
+  claim every row in result {
+    row == row_for(Question { kind, name: row.name }, before, after, result.size)
+  }
+
+  names = names_asked(kind, before + after)
+  names.map(name => row_for(Question { kind, name }, before, after, names.size))
+}
+
+fn row_for(
+  asked: Question,
+  before: [Questionnaire],
+  after: [Questionnaire],
+  list_size: Size,
+) -> Row {
+  require list_size > 0
+
+  claim result.name == asked.name
+  claim result.before == estimate.of(asked, before, list_size)?.share
+  claim result.after == estimate.of(asked, after, list_size)?.share
+  claim result.change == change.between(gather(asked, before), gather(asked, after), list_size)
+  claim result.call == change.call_for(result.change)
+
+  // Nothing is said to have changed unless both seasons asked, and have reports.
+  claim (result.call is :unknown) == (result.before is none or result.after is none)
+  claim is_asked(asked, before) and is_asked(asked, after) or result.call is :unknown
+
+  earlier = gather(asked, before)
+  later = gather(asked, after)
+  moved = change.between(earlier, later, list_size)
+  Row {
+    name: asked.name,
+    before: earlier.estimate(list_size)?.share,
+    after: later.estimate(list_size)?.share,
+    change: moved,
+    call: change.call_for(moved),
+  }
+}
