@@ -105,7 +105,7 @@ inline fn work_out(reply: pure fn(State) -> List<Text> fails Refusal) -> List<Te
 
 fn season_lines(saved: State) -> List<Text> {
   ended = saved.ended.all().map(row => {
-    (row.value().position, "{row.key()} reports {row.value().reports()} ended")
+    row.read(season => (season.position, "{row.key()} reports {season.reports()} ended"))
   })
 
   open = "{saved.open_name} reports {saved.open_season().reports()} open"

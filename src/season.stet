@@ -16,3 +16,5 @@ pub Season is store.Row, Equal
 pub fn Season.reports(self) -> Int {
   @tallies.map((_, tallies) => tally.total_reports(tallies)).sum()
 }
+
+pub fn Season.tallies_of(self, version: Version) -> Tallies { @tallies.get(version) else Map() }

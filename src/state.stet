@@ -279,7 +279,8 @@ pub fn State.open_season(self) -> Season {
 fn State.open_tallies(self, version: Version) -> Tallies {
   var left = @versions.read(version, published => published.tallies) else Map()
   for row in @ended.all() {
-    if row.value().tallies.get(version) is some(part) { tally.subtract(edit left, part) }
+    part = row.read(ended => ended.tallies_of(version))  // `value` would copy the whole season.
+    tally.subtract(edit left, part)
   }
 
   left
@@ -291,7 +292,7 @@ pub fn State.has_season(self, name: Name) -> Bool { name == @open_name or @ended
 pub fn State.tallies_in(self, name: Name, version: Version) -> Tallies {
   require @has_season(name)
 
-  @ended.read(name, ended => ended.tallies.get(version) else Map()) else @open_tallies(version)
+  @ended.read(name, ended => ended.tallies_of(version)) else @open_tallies(version)
 }
 
 // Returns the versions that a season's tables are made from, each with just that season's reports.

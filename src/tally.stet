@@ -68,6 +68,7 @@ pub fn Tally.follows(self, before: Tally) -> Bool {
 }
 
 // Takes out reports that were counted in this tally.
+// allow(slow-guard): it goes through the same counts anyway.
 fn Tally.subtract(edit self, part: Tally) {
   require @follows(part)
 

@@ -1,57 +1,16 @@
 #!/usr/bin/env python3
 """Checks the built server with real sockets and files: a refused start, a survey whose truth is
-known, a kill, junk, an older data folder, and the most data that the limits allow. The test runner
-sets PROGRAM and PORT."""
-import contextlib
+known, a kill, junk, an older data folder, and the most data that the limits allow."""
 import os
 import pathlib
 import random
-import select
 import shutil
 import socket
 import subprocess
 import sys
-import time
 
 sys.dont_write_bytecode = True
-sys.path.insert(0, str(pathlib.Path(__file__).resolve().parent.parent / "demo"))
-import phone
-
-TOKEN = "0123456789abcdef0123456789abcdef"
-ADDRESS = ("127.0.0.1", int(os.environ["PORT"]))
-ENV = {"RANGER_TOKENS": f"ann:{TOKEN}", "BACKUP_SENT": "none"}
-
-
-def command_line(phones_host, data):
-    phones, rangers = f"{phones_host}:{ADDRESS[1]}", "%s:%d" % ADDRESS
-    return [os.environ["PROGRAM"], "--phones", phones, "--rangers", rangers, "--data", data]
-
-
-@contextlib.contextmanager
-def server(data):
-    with subprocess.Popen(command_line(ADDRESS[0], data), env=ENV, stdout=subprocess.PIPE) as process:
-        try:
-            for _ in range(2):
-                assert process.stdout.readline().startswith(b"listening")
-            yield process
-        finally:
-            process.kill()
-
-
-@contextlib.contextmanager
-def timed(what):
-    start = time.monotonic()
-    yield
-    print(f"{what}: {time.monotonic() - start:.1f} s", flush=True)
-
-
-def ask(command):
-    with socket.create_connection(ADDRESS, 60) as sock, sock.makefile() as replies:
-        sock.sendall(f"login {TOKEN}\n{command}\n".encode())
-        assert replies.readline() == "ok 0\n"
-        head = replies.readline()
-        assert head.startswith("ok "), head
-        return [replies.readline().rstrip("\n") for _ in range(int(head[3:]))]
+from harness import ADDRESS, ENV, ask, command_line, phone, send_together, server, timed
 
 
 def check_every_address_is_refused():
@@ -105,34 +64,6 @@ def check_survey():
         assert process.wait(10) == 0
 
 
-def send_together(reports):
-    """Sends reports fast enough to fill a batch, repeats any that get no reply, and returns their
-    verdicts in order. The tickets differ only in their last 16 digits, as the server's own do."""
-    with socket.socket(socket.AF_INET, socket.SOCK_DGRAM) as sock:
-        sock.connect(ADDRESS)
-        sock.settimeout(2)
-        issued = phone.exchange(sock, "hello".ljust(48), "ticket ")
-        tickets = [f"{issued[:24]}{number:016x}" for number in range(len(reports))]
-        datagrams = [("report %s %d %d %s" % (t, *r)).encode() for t, r in zip(tickets, reports)]
-        verdicts = {}
-        deadline = time.monotonic() + 90
-        while len(verdicts) < len(reports):
-            assert time.monotonic() < deadline, f"only {len(verdicts)} reports were answered"
-            for count, (ticket, datagram) in enumerate(zip(tickets, datagrams)):
-                if ticket not in verdicts:
-                    sock.send(datagram)
-                    if count % 50 == 0:
-                        receive_verdicts(sock, verdicts, 0.0002)
-            receive_verdicts(sock, verdicts, 1)
-        return [verdicts[ticket] for ticket in tickets]
-
-
-def receive_verdicts(sock, verdicts, patience):
-    while select.select([sock], [], [], patience)[0]:
-        ticket, verdict = sock.recv(100).decode().split()
-        assert verdicts.setdefault(ticket, verdict) == verdict, "a ticket got two verdicts"
-
-
 def check_folder_from_before_seasons():
     """The last build that had no seasons wrote this folder, with 3,000 reports at flip 10."""
     shutil.copytree(pathlib.Path(__file__).resolve().parent / "before-seasons", "older")
@@ -179,6 +110,17 @@ def check_largest():
             rows = [line.split() for line in ask("usage trails")[1:]]
         assert len(rows) == 2_000 and sum(int(row[5]) for row in rows) == 16_001 * 500
         assert len(ask("versions")) == 200 and len(ask("tallies 199")) == 40
+
+        with timed("ending a season of 8,000 tallies"):
+            ask("begin second")
+        with timed("8,000 reports in the next"):
+            assert send_together(reports) == ["counted"] * 8_000
+        assert ask("seasons") == ["first reports 16001 ended", "second reports 8000 open"]
+        assert [line.split() for line in ask("usage trails first")[1:]] == rows
+        with timed("compare"):
+            rows = [line.split() for line in ask("compare trails first second")[1:]]
+        assert len(rows) == 2_000 and {row[-1] for row in rows} == {"too-close"}
+        assert len(ask("tallies 199 first")) == len(ask("tallies 199 second")) == 40
 
 
 check_every_address_is_refused()
