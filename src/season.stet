@@ -1,7 +1,7 @@
 // A season's part of the tallies.
 import server/store
 import ./questionnaire { Version }
-import ./tally { Tallies }
+import ./tally { Flip, Tallies }
 
 pub const max_seasons = 120  // This includes the open one.
 
@@ -18,3 +18,8 @@ pub fn Season.reports(self) -> Int {
 }
 
 pub fn Season.tallies_of(self, version: Version) -> Tallies { @tallies.get(version) else Map() }
+
+pub spec fn Season.count_at(self, version: Version, flip: Flip, position: Size?) -> Int {
+  tallies = @tallies.get(version) else return 0
+  tally.count_at(tallies, flip, position)
+}

@@ -72,6 +72,10 @@ pub fn Tally.follows(self, before: Tally) -> Bool {
 fn Tally.subtract(edit self, part: Tally) {
   require @follows(part)
 
+  claim @reports == old @reports - part.reports
+  claim @yeses.size == (old @yeses).size and @yeses.size == part.yeses.size
+  claim every i, count in @yeses { count == (old @yeses)[i] - part.yeses[i] }
+
   @yeses = List.filled_by(@yeses.size, i => Size(@yeses[i] - part.yeses[i]))
   @reports -= part.reports
 }
@@ -81,9 +85,31 @@ pub type Tallies = Map<Flip, Tally>
 
 pub fn total_reports(tallies: Tallies) -> Int { tallies.map((_, counts) => counts.reports).sum() }
 
+// A tally's number of yeses to the question at `position`, or with none its number of reports.
+pub spec fn count_at(tallies: Tallies, flip: Flip, position: Size?) -> Int {
+  counts = tallies.get(flip) else return 0
+  at = position else return counts.reports
+  counts.yeses.get(at) else 0
+}
+
 // Takes out reports that were counted in these tallies.
 pub fn subtract(edit tallies: Tallies, part: Tallies) {
+  claim every flip: Flip {
+    every position: Size? {
+      count_at(tallies, flip, position)
+        == count_at(old tallies, flip, position) - count_at(part, flip, position)
+    }
+  }
+
   for flip, counts in part {
+    invariant every other: Flip {
+      every position: Size? {
+        count_at(tallies, other, position)
+          == count_at(old tallies, other, position)
+            - if _rest.has(other) { 0 } else { count_at(part, other, position) }
+      }
+    }
+
     tallies[flip].subtract(counts)
     if tallies[flip].reports == 0 { tallies.swap_remove(flip) }
   }
