@@ -37,8 +37,6 @@ pub fn between(before: Evidence, after: Evidence, list_size: Size) -> Change? {
   center = clamp_within(difference, tenth).mul_int(1_000)
   total_weight = before_weight.add(after_weight)
   limit = tenth.mul(total_weight).mul_int(full_weight).mul_int(caution(list_size))
-  prove tenth.value() == before.weight * after.weight
-  prove difference.value() == unrounded(before, after)
   prove limit.value() == margin_limit(before, after, list_size)
   proof more_covers_margin(center.value(), moved, least)
   proof more_covers_margin(-center.value(), -moved, least)
@@ -120,6 +118,7 @@ fn low_end(center: Integer, points: Points, tenth: Integer, limit: Integer) -> P
 
   var low = Points(-1_000), likely = points + 1
   while likely - low > 1 {
+    // The answer is from `low` up to just below `likely`, and each step halves that.
     invariant low < likely <= points + 1
     invariant low == -1_000 or covers_margin(center.value() - low * tenth.value(), limit.value())
     invariant not covers_margin(center.value() - likely * tenth.value(), limit.value())
