@@ -3,6 +3,7 @@ A server that estimates which park trails and guide pages are used, without gett
 from anyone. Each phone flips some of its yes-or-no answers at random, and sends them over UDP. The
 server keeps one tally for each questionnaire version and flip probability, corrects each for its
 noise, and shows rangers the estimates, their ranges, and which places are too close to call.
+They can also split the reports into seasons, and see what changed from one to another.
 
 ## Try it
 ```sh
@@ -23,9 +24,13 @@ ranger publish 2 trail:rim trail:falls trail:cave page:bears
 demo/phone.py 127.0.0.1:7001 1 25 3000 70 30 50     # 3,000 visitors who flip 25% of their answers
 demo/phone.py 127.0.0.1:7001 2 10 1000 70 30 27 50  # 1,000 who flip 10%, and whose guide has the cave
 ranger usage trails
+
+ranger begin summer                                 # The season named first ends
+demo/phone.py 127.0.0.1:7001 1 10 3000 50 31 50     # Fewer walk the rim, and no guide has the cave
+ranger compare trails first summer
 kill %1
 ```
-The table will be close to this:
+The first table will be close to this:
 ```
 place  trail  used by    low   high  reports  too close to call with
     1  rim      70.5%  66.3%  74.7%     4000  none
@@ -45,6 +50,32 @@ place  trail  used by    low   high  reports  too close to call with
 - The ranges assume honest phones, and that those who report are typical. They can't allow for a
   trail whose walkers never find a signal, or for one version's visitors differing from another's.
 
+## Seasons
+One season is always open, and the first is named `first`. A data folder from before there were seasons
+has all its reports in that one. A report belongs to the season that's open when it's counted, so **a
+phone that finds a signal late is counted in the later season.** Versions belong to no season.
+
+The comparison above will be close to this:
+```
+trail  before  after  change    low   high  call
+cave    30.6%      -       -      -      -  unknown
+falls   31.4%  31.0%    -0.4   -5.9   +5.1  too-close
+rim     70.5%  50.0%   -20.5  -26.0  -15.0  down
+```
+- There's a row for each question in either season's table, by name. An ended season's table has only
+  the questions with reports in it, and the open season's has every published one.
+- **change** is the second season's share less the first's, in points. It's taken before they're rounded
+  or cut off at 0 and 100%, so it can differ from **after** less **before**. It's kept within 100 points.
+- Its margin is √(ln(2L / 0.05) × (1/Wa + 1/Wb) / 2), where L is the number of rows, and Wa and Wb are the
+  question's weights in the two seasons. **low** and **high** are rounded outwards.
+- The **call** is `up` if **low** is above zero, `down` if **high** is below it, and otherwise `too-close`.
+  It's `unknown` if either season has no reports about the question.
+
+Every batch of reports rewrites the whole store, so verdicts slow down as seasons add to it. With 120
+seasons, each with three versions of 100 questions at five flips, a verdict takes about 0.2 s and a table
+up to 0.4 s. A season that uses every version, question and flip there's room for adds 4 MB on disk and
+35 MB of memory. With 40 of those, a verdict or a table takes 1 to 3 s.
+
 ## The rangers' protocol (TCP)
 Each command is a line. The reply is `ok N` and then N lines, or `error` and the reason. The connection
 isn't encrypted, so keep this port on a private network.
@@ -54,15 +85,18 @@ isn't encrypted, so keep this port on a private network.
 | `login TOKEN` | Comes first. `RANGER_TOKENS` has `name:token` pairs, separated by commas |
 | `publish VERSION QUESTION...` | Sets a version's questions, in the order that phones answer them. Each is `trail:NAME` or `page:NAME`, and is the same question in every version that has it. They can be corrected until the version's first report |
 | `versions` | Lists each version and its questions |
-| `tallies VERSION` | Lists its uncorrected tallies, as in `flip 25 reports 3 yeses 2 0 1` |
-| `usage trails`, `usage pages` | Shows the table above |
+| `begin NAME` | Ends the open season and opens a new one. If the open one has no reports it's just renamed, and if it's already named NAME nothing changes. It's refused if the open one has 1 to 99 reports, or NAME has ended |
+| `seasons` | Lists them oldest first, as in `spring reports 3000 ended` and `summer reports 0 open` |
+| `tallies VERSION [SEASON]` | Lists its uncorrected tallies, as in `flip 25 reports 3 yeses 2 0 1`, for one season or all together |
+| `usage trails [SEASON]`, `usage pages [SEASON]` | Shows the first table above, for one season or all together |
+| `compare trails A B`, `compare pages A B` | Shows what changed from season A to season B, whichever came first |
 | `quit` | Closes the connection |
 
 **Check `versions` before a guide goes out.** A version's first report fixes its questions for good, even
 if they're wrong, and phones whose guide has another number of questions then forget their reports.
 
 A version is a number from 0 to 4294967295, and a name is 1 to 64 of `a-z`, `0-9` and `-`. There's room
-for 200 versions, 500 questions in each, and 2,000 different questions in all.
+for 200 versions, 500 questions in each, 2,000 different questions in all, and 120 seasons.
 
 ## The phones' protocol (UDP)
 demo/phone.py is a working client. Each message is one datagram of text, of up to 1,200 bytes.
@@ -143,10 +177,33 @@ saved whole or not at all, and the libraries' word for what they do.
 - A command runs only on a connection whose token the library has accepted.
 - *These end at the numbers. Writing them as text is only tested.*
 
+**Seasons**
+- The open season and the ended ones add up to each count of each version. Counting a report changes no
+  ended season, and one that ends keeps just what it had, so the next begins with nothing.
+- No change to the store alters an ended season, or ends one with fewer than 100 reports. The server also
+  checks both on every change. After publishing, counting or beginning a season, an ended one gives the
+  same tallies, and its tables are made from the same questions and counts.
+- `begin` is accepted just when it repeats the open season's name, or else the name hasn't ended and the
+  open season is empty, or has 100 reports and isn't the 120th. A refusal changes nothing. Adding up a
+  season's number of reports, here and above, is only tested.
+- A season's table is made from its own tallies, and a comparison from those of the two that were named.
+  It has each question of either table once, with the shares that those tables show.
+- A change, and each end of its range, follow the formula and the rounding above, with the same
+  only-tested logarithm. Use is called up or down just when its whole range is on that side of zero, and
+  then the unrounded shares differ by at least the margin.
+- A call is `unknown` just when a season has no reports about the question, and always if it didn't ask.
+- *That no ended season has more of a count than the whole is checked whenever the open one is worked
+  out. These too end at the numbers.*
+
 ## What's only tested
 - That the ranges hold 19 times in 20, in simulated surveys. Hoeffding's bound itself isn't proved
   here. Its logarithm is tested for every length of table, and estimates are compared with the
   textbook's formulas.
+- The same of a change's range.
+- That seasons work as a whole: through crashes and a bad disk, with reports and rangers acting at once,
+  against a plain list of reports for each, and on a data folder from before there were seasons.
+- That an ended season's table has no question without reports, the order of seasons and of a
+  comparison's rows, and that a verdict and each table come within a second with the 120 seasons above.
 - That further reports move a share no further than what they say is worth.
 - That the parts work together: every datagram that's received is handled, a command reaches the right
   code, and a report counts at most once and a confirmed one is kept. That's tested through crashes,
