@@ -937,30 +937,37 @@ table Crowd     | visitors: Size {
 type SeasonStep =
   | send(is_bold: Bool, first: Bool, second: Bool, crowd: Crowd)
   | begin(SeasonName)
+  | fill_and_begin(is_bold: Bool, first: Bool, second: Bool)
   | publish(version: u8)
   | crash
 
 type SeasonSteps = List<SeasonStep> where it.size <= 10
 
 // `tables` is what rangers read of it just after it ended.
-data PlainSeason { name: Str, visits: List<Visit> = [], tables: Text? = none }
+data PlainSeason { name: Text, visits: List<Visit> = [], tables: Text? = none }
 
 fn tables_of(season: Str) -> Text { ask("usage trails {season}\nusage pages {season}") }
 
-fn begin_plainly(edit seasons: List<PlainSeason>, name: SeasonName) {
+fn send_plainly(edit seasons: List<PlainSeason>, visit: Visit, count: Size) {
+  yeses = visit.answers().map(is_yes => if is_yes { Int(count) } else { 0 })
+  send_crowd(1, visit.flip(), count, yeses)
+  seasons[seasons.size - 1].visits.grow_by(count, visit)
+}
+
+fn begin_plainly(edit seasons: List<PlainSeason>, name: Str) {
   open = seasons.size - 1
   reports = seasons[open].visits.size
-  reply = ask("begin {name.name}")
-  is_repeat = seasons[open].name == name.name
-  is_free = seasons.all(season => season.name != name.name)
+  reply = ask("begin {name}")
+  is_repeat = seasons[open].name == name
+  is_free = seasons.all(season => season.name != name)
   expect (reply == "ok 0") == (is_repeat or (is_free and not (1 <= reports <= 99)))
   if reply != "ok 0" or is_repeat { return }
 
   if reports == 0 {
-    seasons[open].name = name.name
+    seasons[open].name = name
   } else {
     seasons[open].tables = tables_of(seasons[open].name)
-    seasons.push(PlainSeason { name: name.name })
+    seasons.push(PlainSeason { name })
   }
 }
 
@@ -973,13 +980,13 @@ test "each season has its own reports, and an ended one's tables stay as they we
     for step in steps {
       match step {
         :send(is_bold, first, second, crowd) => {
-          visit = Visit { is_bold, first, second }
-          count = crowd.visitors
-          yeses = visit.answers().map(is_yes => if is_yes { Int(count) } else { 0 })
-          send_crowd(1, visit.flip(), count, yeses)
-          seasons[seasons.size - 1].visits.grow_by(count, visit)
+          send_plainly(edit seasons, Visit { is_bold, first, second }, crowd.visitors)
         }
-        :begin(name) => begin_plainly(edit seasons, name)
+        :begin(name) => begin_plainly(edit seasons, name.name)
+        :fill_and_begin(is_bold, first, second) => {
+          send_plainly(edit seasons, Visit { is_bold, first, second }, 100)
+          begin_plainly(edit seasons, "s{seasons.size}")
+        }
         :publish(version) => {
           expect ask("publish {Int(version) + 2} trail:rim page:p{version} trail:t{version}")
             == "ok 0"
