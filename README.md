@@ -170,8 +170,8 @@ saved whole or not at all, and the libraries' word for what they do.
   weight, or else 0 or 100%. The logarithm in that formula is only tested.
 - A further report never increases a question's margin, before that's rounded or cut off at 0 and 100%.
 - A version that doesn't ask a question adds nothing to its share, its range or its number of reports.
-- A ranking has each trail or page once, with its own estimate from every stored version, and with
-  the highest share first. One is unranked just when it has no reports.
+- A ranking has each trail or page once, with its own estimate from every stored version (unless a
+  season is named), and with the highest share first. One is unranked just when it has no reports.
 - Two places are too close to call exactly when their ranges overlap. So if the true shares are in
   their ranges, every other call is right. Joining places into runs, such as 2-5, loses and adds none.
 - A command runs only on a connection whose token the library has accepted.
