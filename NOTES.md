@@ -1,10 +1,11 @@
 # Notes
 
 ## Open questions
-- Should `begin` also look at each tally? It only asks for 100 reports in the whole season. So if one
-  visitor has a version or a flip to themselves, as a late phone with an old guide may, the ended season
-  keeps a tally of just their randomized answers for good. For now that's taken to be within the limit
-  of rule 1, below, since refusing would let one such phone hold a season open.
+- Should hiding reach into ended seasons? The ticket says that a hidden question has no row in `usage` or
+  `compare`, but rule 11 says that an ended season's tables never change, and the ticket doesn't lift it.
+  Dropping a row would also change the other rows' places, ranges and calls. So for now rule 11 wins:
+  `usage` for an ended season, and `compare` for two ended ones, keep every row. All other tables leave
+  hidden questions out.
 
 ## Rules that must always hold
 1. Nobody's own answers or address are stored. Only running tallies are, and no batch is saved until
@@ -20,18 +21,22 @@
 9. The server never takes phones' reports in a way that remembers their addresses.
 10. No phone is told to forget a report for its number of answers while its version can still be
     corrected.
-11. Once a season has ended, its tallies and tables never change, whatever is reported or published, and
-    through any crash.
+11. Once a season has ended, its tallies and tables never change, whatever is reported, published, hidden
+    or shown, and through any crash.
 12. Every counted report is in exactly one season, so the seasons add up to the whole.
 13. Rangers aren't told that use went up or down when it's too close to call, or when a season didn't ask.
 14. No season ends with fewer than 100 reports.
+15. Hiding loses no answers. Once everything is shown again, every table is as if nothing had ever been
+    hidden.
+16. Hiding one question never changes another's share or its number of reports.
 
 ## Other rules
 - The least flip is 10%, whatever the number of questions. That hides one answer, and not a route: at
   10%, a report tells two routes that differ in ten answers apart 999 times in 1,000.
 - A tally may hold one report, and rangers may read it at any time. So reading it before and after a
   report, or comparing two backups, shows that report's randomized answers, with no sender. An ended
-  season keeps such a tally for good. That's the limit of rule 1.
+  season keeps such a tally for good, since `begin` only asks for 100 reports in the whole season. That's
+  the limit of rule 1, and the owner accepts it.
 - The very latest sender's address can stay in the process's memory until the next datagram overwrites
   it. That's the limit of rule 9, and the owner accepts it.
 - Forged reports aren't kept out. Anyone who can reach the UDP port can make up any number of them,
@@ -53,7 +58,11 @@
   be renamed even if it's the 120th.
 - `tallies VERSION SEASON` is `ok 0` for any published version with no reports in that season, even one
   that was published after it ended.
+- A question that's hidden as its season ends has its row in that season's table from then on, if it has
+  reports in it.
+- A hidden question that no version asks any more counts towards the 2,000 that can be hidden, and not
+  towards the 2,000 that can be published. Once it's shown it's unknown, so a second `show` is refused.
 - Versions, ended seasons and tallies can't be removed or reset. To start afresh, use another data
   folder.
-- Any ranger may publish or begin a season. A wrong token, an unknown command or ten idle minutes close
-  the connection.
+- Any ranger may publish, begin a season, or hide or show a question for all rangers. A wrong token, an
+  unknown command or ten idle minutes close the connection.
