@@ -4,10 +4,10 @@ import error
 import server/rules
 import ./comparison
 import ./comparison_table
-import ./question { Kind, Name }
+import ./question { Kind, Name, Question }
 import ./questionnaire { Questionnaire, Questions, Version, max_questions }
 import ./ranking
-import ./state { BeginRefusal, PublishRefusal, State, database }
+import ./state { BeginRefusal, HideRefusal, PublishRefusal, State, database }
 import ./tally { Tallies }
 import ./usage_table
 
@@ -23,6 +23,9 @@ pub type Command =
   | tallies(version: Version, season: Name?)
   | usage(kind: Kind, season: Name?)
   | compare(kind: Kind, before: Name, after: Name)
+  | hide(Question)
+  | show(Question)
+  | hidden
 
 // Returns none if the first word doesn't name a command.
 pub fn parse(words: [Str]) -> Command? fails Refusal {
@@ -42,6 +45,12 @@ pub fn parse(words: [Str]) -> Command? fails Refusal {
     ["compare", "trails", a, b] => :compare(:trail, parse_season(a), parse_season(b))
     ["compare", "pages", a, b] => :compare(:page, parse_season(a), parse_season(b))
     ["compare", ..] => fail Refusal { message: "write compare trails A B, or compare pages A B" }
+    ["hide", word] => :hide(parse_question(word))
+    ["hide", ..] => fail Refusal { message: "write hide QUESTION" }
+    ["show", word] => :show(parse_question(word))
+    ["show", ..] => fail Refusal { message: "write show QUESTION" }
+    ["hidden"] => :hidden
+    ["hidden", ..] => fail Refusal { message: "write hidden by itself" }
     else => none
   }
 }
@@ -65,12 +74,14 @@ fn parse_any_season(words: [Str]) -> Name? fails Refusal {
   }
 }
 
-fn parse_questions(words: [Str]) -> Questions fails Refusal {
-  questions = words.map(word => question.parse(word) else fail Refusal {
+fn parse_question(word: Str) -> Question fails Refusal {
+  question.parse(word) else fail Refusal {
     message: "a question is trail:NAME or page:NAME, with 1 to {question.max_name_size} of a-z, 0-9 and -",
-  })
+  }
+}
 
-  Questions.of(questions)
+fn parse_questions(words: [Str]) -> Questions fails Refusal {
+  Questions.of(words.map(word => parse_question(word)))
     else fail Refusal { message: "a version has at most {max_questions} questions, and none twice" }
 }
 
@@ -92,6 +103,12 @@ pub fn run(command: Command) -> List<Text> fails Refusal {
     :usage(kind, season) => work_out(saved => usage_in(saved, kind, season))
     :compare(kind, a, b) => work_out(saved => comparison_in(saved, kind, a, b))
     :tallies(version, season) => tally_lines(find_tallies(database.state(), version, season))
+    :hide(asked) | :show(asked) => {
+      set_hidden(asked, is_hidden: command is :hide(_))
+      []
+    }
+    // As words, pages sort before trails.
+    :hidden => database.state().hidden.map(asked => asked.word()).sorted()
   }
 }
 
@@ -198,6 +215,19 @@ fn begin(name: Name) fails Refusal {
       error.Error(failure) => {
         Log.line("can't begin season {name}: {failure}")
         fail Refusal { message: "it may not have been saved, so begin it again" }
+      }
+    }
+  }
+}
+
+fn set_hidden(asked: Question, is_hidden: Bool) fails Refusal {
+  database.change(rules.no_caller(), (state, _) => state.set_hidden(asked, is_hidden)) catch e {
+    match e {
+      HideRefusal(refusal) => fail Refusal { message: refusal.message }
+      error.Error(failure) => {
+        verb = if is_hidden { "hide" } else { "show" }
+        Log.line("can't {verb} {asked.word()}: {failure}")
+        fail Refusal { message: "it may not have been saved, so {verb} it again" }
       }
     }
   }

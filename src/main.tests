@@ -1011,6 +1011,51 @@ test "each season has its own reports, and an ended one's tables stay as they we
   })
 }
 
+// ## Hiding
+
+test "hidden questions are listed pages first and then by name, and survive a power failure" {
+  with_server(() => {
+    expect ask("hidden") == "ok 0"
+    words = ["trail:rim-2", "page:wolves", "trail:rim", "trail:cave", "page:rim", "trail:10"]
+    expect ask("publish 1 {words.join(" ")}") == "ok 0"
+    for word in words[..] + words { expect ask("hide {word}") == "ok 0" }
+    expect ask("show trail:cave\nshow trail:cave") == "ok 0\nok 0"
+
+    power_loss()
+    start([])
+    expect ask("hidden") == "ok 5\npage:rim\npage:wolves\ntrail:10\ntrail:rim\ntrail:rim-2"
+  })
+}
+
+test "a question that can't be hidden or shown is refused with the reason, and nothing changes" {
+  with_survey(() => {
+    expect ask("hide page:bears") == "ok 0"
+    verb = each("hide", "show")
+    badly_written = "a question is trail:NAME or page:NAME, with 1 to 64 of a-z, 0-9 and -"
+    for (command, reason) in [
+      ("{verb} trail:ri", "no version asks that question"),
+      ("{verb} page:rim", "no version asks that question"),
+      ("{verb} rim", badly_written),
+      ("{verb} trail:Rim", badly_written),
+      (verb, "write {verb} QUESTION"),
+      ("{verb} trail:rim page:bears", "write {verb} QUESTION"),
+      ("hidden trails", "write hidden by itself"),
+    ] {
+      expect ask("{command}\nhidden") == "error {reason}\nok 1\npage:bears"
+    }
+  })
+}
+
+test "hiding or showing that can't be saved isn't confirmed" {
+  with_survey(() => {
+    expect ask("hide page:bears") == "ok 0"
+    set_disk_fault(:full)
+    expect ask("hide trail:rim") == "error it may not have been saved, so hide it again"
+    expect ask("show page:bears") == "error it may not have been saved, so show it again"
+    expect ask("hidden") == "ok 1\npage:bears"
+  })
+}
+
 // ## What's stored
 
 // Counts the copies of version 1's row in the store's files, by a question that's saved with it.
@@ -1090,12 +1135,12 @@ test "different answers with the same totals leave the same rows, and no trace o
     }
 
     // The tables whose names begin with "kit_" are the store's own. The open season has just a
-    // name.
+    // name, and the list of hidden questions is empty.
     rows = scenarios.stored_rows().filter(row => not row.table.starts_with("kit_"))
     questions = `[{"name":"rim","kind":"trail"},{"name":"bears","kind":"page"}]`
     tallies = `{"25":{"yeses":[1,1],"reports":2}}`
     expect rows.map(row => row.value)
-      == [`"first"`, "\{\"questions\":{questions},\"tallies\":{tallies}}"]
+      == [`"first"`, "[]", "\{\"questions\":{questions},\"tallies\":{tallies}}"]
     expect scenarios.count_writes_containing("127.0.0.1") == 0
     expect since.log_lines().is_empty()
   })

@@ -8,13 +8,16 @@ import ./tally { Flip, Tallies, count_at }
 
 const max_versions = 200
 const max_different_questions = 2_000
+const max_hidden = 2_000
 
 // `versions` has the tallies of all seasons together, and `ended` has each ended season's part of
 // them. The rest is the open season's, so counting a report needn't know about seasons.
+// Nor need it know what's `hidden`, which only decides the rows of a table.
 pub type State {
   pub readonly versions: store.Table<Version, Questionnaire> = store.Table(max_rows: max_versions),
   pub readonly ended: store.Table<Name, Season> = store.Table(),
   pub readonly open_name: Name = "first",
+  pub readonly hidden: Set<Question> = Set(),
 }
 
 pub State is store.Tables
@@ -411,6 +414,33 @@ pub fn State.versions_in(self, name: Name) -> List<Questionnaire> {
   @versions.all()
     .to_list()
     .map(((version, published)) => published.with_only(@open_tallies(version)))
+}
+
+pub table HideRefusal | message: Str {
+  unknown_question    | "no version asks that question"
+  too_many_hidden     | "there's no room for another hidden question"
+}
+
+// Hides a question, or shows it again. Asking for what's already so changes nothing.
+pub fn State.set_hidden(edit self, asked: Question, is_hidden: Bool) fails HideRefusal {
+  // A hidden question can be shown even if a correction has taken it out of every version.
+  if @hidden.has(asked) {
+    if not is_hidden { @hidden.swap_remove(asked) }
+    return
+  }
+
+  if not @is_published(asked) { fail :unknown_question }
+  if not is_hidden { return }
+  if @hidden.size >= max_hidden { fail :too_many_hidden }
+  @hidden.add(asked)
+}
+
+fn State.is_published(self, asked: Question) -> Bool {
+  for row in @versions.all() {
+    if row.read(published => published.questions.has(asked)) { return true }
+  }
+
+  false
 }
 
 // Whether all that an ended season's tallies and tables are made from is as it was.
