@@ -136,7 +136,7 @@ fn check_season(saved: State, name: Name) fails Refusal {
 fn usage_in(saved: State, kind: Kind, season: Name?) -> List<Text> fails Refusal {
   // The table is of the kind that was asked for. It takes in the season that was named, or else
   // every version once.
-  claim before ranking.of(ranked_kind, versions) {
+  claim before ranking.of(ranked_kind, versions, _) {
     ranked_kind == kind and match season {
       some(name) => identical(versions, saved.versions_in(name))
       none => identical(versions, saved.versions.entries().map(row => row.1))
@@ -157,12 +157,12 @@ fn usage_in(saved: State, kind: Kind, season: Name?) -> List<Text> fails Refusal
     saved.versions.all().values()
   }
 
-  usage_table.lines(kind, ranking.of(kind, chosen))
+  usage_table.lines(kind, ranking.of(kind, chosen, saved.hidden_from(season)))
 }
 
 fn comparison_in(saved: State, kind: Kind, a: Name, b: Name) -> List<Text> fails Refusal {
   // The table is of the kind that was asked for, and goes from the first season to the second.
-  claim before comparison.of(compared_kind, earlier, later) {
+  claim before comparison.of(compared_kind, earlier, later, _) {
     compared_kind == kind
       and identical(earlier, saved.versions_in(a))
       and identical(later, saved.versions_in(b))
@@ -178,7 +178,11 @@ fn comparison_in(saved: State, kind: Kind, a: Name, b: Name) -> List<Text> fails
   check_season(saved, a)
   check_season(saved, b)
   if a == b { fail Refusal { message: "name two different seasons" } }
-  comparison_table.lines(kind, comparison.of(kind, saved.versions_in(a), saved.versions_in(b)))
+
+  // Nothing is left out if both seasons have ended.
+  hidden = saved.hidden_from(a).union(saved.hidden_from(b))
+  compared = comparison.of(kind, saved.versions_in(a), saved.versions_in(b), hidden)
+  comparison_table.lines(kind, compared)
 }
 
 fn find_tallies(saved: State, version: Version, season: Name?) -> Tallies fails Refusal {

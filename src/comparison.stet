@@ -3,21 +3,28 @@ import ./change { Call, Change }
 import ./estimate { Share, gather }
 import ./question { Kind, Name, Question }
 import ./questionnaire { Questionnaire }
-import ./ranking { is_asked, names_asked }
+import ./ranking { is_asked, is_listed, names_listed }
 
 // A share is none if its season has no reports about the question, and then so is the change.
 pub data Row { name: Name, before: Share?, after: Share?, change: Change?, call: Call }
 
 // `before` and `after` are the versions that the two seasons' tables are made from.
-pub fn of(kind: Kind, before: [Questionnaire], after: [Questionnaire]) -> List<Row> {
-  // Each question that's in either table is listed once, and nothing else is.
+pub fn of(
+  kind: Kind,
+  before: [Questionnaire],
+  after: [Questionnaire],
+  hidden: Set<Question>,
+) -> List<Row> {
+  // Each question that either season asks and that isn't hidden is listed once, and nothing else
+  // is.
   claim every name: Name {
     result.count(row => row.name == name)
-      == if is_asked(Question { kind, name }, before) or is_asked(Question { kind, name }, after) {
-        1
-      } else {
-        0
-      }
+      == if is_listed(Question { kind, name }, before, hidden)
+          or is_listed(Question { kind, name }, after, hidden) {
+            1
+          } else {
+            0
+          }
   }
 
   // Each has its own row, with a range that allows for the list's length.
@@ -25,7 +32,7 @@ pub fn of(kind: Kind, before: [Questionnaire], after: [Questionnaire]) -> List<R
     row == row_for(Question { kind, name: row.name }, before, after, result.size)
   }
 
-  names = names_asked(kind, before + after)
+  names = names_listed(kind, before + after, hidden)
   names.map(name => row_for(Question { kind, name }, before, after, names.size))
 }
 

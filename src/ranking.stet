@@ -11,11 +11,11 @@ pub data Place { entry: Entry, too_close: List<Int> }
 // `unreported` has the names that were asked about, but only by versions with no reports.
 pub data Ranking { places: List<Place>, unreported: List<Name> }
 
-pub fn of(kind: Kind, versions: [Questionnaire]) -> Ranking {
-  // Each question of this kind is listed once, and nothing else is.
+pub fn of(kind: Kind, versions: [Questionnaire], hidden: Set<Question>) -> Ranking {
+  // Each question of this kind that isn't hidden is listed once, and nothing else is.
   claim every name: Name {
     result.places.count(place => place.entry.name == name) + result.unreported.count_of(name)
-      == if is_asked(Question { kind, name }, versions) { 1 } else { 0 }
+      == if is_listed(Question { kind, name }, versions, hidden) { 1 } else { 0 }
   }
 
   // Each has its own estimate, from every version, with a range that allows for the list's length.
@@ -32,7 +32,7 @@ pub fn of(kind: Kind, versions: [Questionnaire]) -> Ranking {
   claim is_in_order(result.places)
   claim every_call_is_right(result.places) and makes_every_call(result.places)
 
-  names = names_asked(kind, versions)
+  names = names_listed(kind, versions, hidden)
   var entries = List<Entry>(), unreported = List<Name>()
   for done, name in names {
     invariant entries.size + unreported.size == done
@@ -54,8 +54,22 @@ pub fn of(kind: Kind, versions: [Questionnaire]) -> Ranking {
   Ranking { places: rank(entries), unreported }
 }
 
+// Returns the names that a table has rows for, in alphabetical order.
+pub fn names_listed(kind: Kind, versions: [Questionnaire], hidden: Set<Question>) -> List<Name> {
+  claim every name: Name {
+    result.count_of(name)
+      == if is_listed(Question { kind, name }, versions, hidden) { 1 } else { 0 }
+  }
+
+  names_asked(kind, versions).filter(name => not hidden.has(Question { kind, name }))
+}
+
+pub spec fn is_listed(asked: Question, versions: [Questionnaire], hidden: Set<Question>) -> Bool {
+  is_asked(asked, versions) and not hidden.has(asked)
+}
+
 // Returns them in alphabetical order.
-pub fn names_asked(kind: Kind, versions: [Questionnaire]) -> List<Name> {
+fn names_asked(kind: Kind, versions: [Questionnaire]) -> List<Name> {
   claim every name: Name {
     result.count_of(name) == if is_asked(Question { kind, name }, versions) { 1 } else { 0 }
   }

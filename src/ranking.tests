@@ -30,10 +30,10 @@ test "only one kind is ranked, ties go by name, and a question with no reports h
   var older = Questionnaire(Questions(copy asked[..3]))
   older.count(25, [true, false, true])
 
-  ranking = of(:trail, [older, Questionnaire(Questions(asked))])
+  ranking = of(:trail, [older, Questionnaire(Questions(asked))], Set())
   expect summary(ranking.places) == "falls [1], rim [0]"
   expect ranking.unreported == ["cave"]
-  expect of(:trail, []) == Ranking { places: [], unreported: [] }
+  expect of(:trail, [], Set()) == Ranking { places: [], unreported: [] }
 }
 
 // Among 40 trails there are 780 pairs, so ranges that were each right 19 times in 20 would find a
@@ -44,7 +44,7 @@ test "when many trails are used equally, 19 surveys in 20 call none of them" {
   for _ in 0..40 {
     var version = Questionnaire(asked)
     for _ in 0..400 { version.count(25, asked.map(_ => rng.below(2) == 0)) }
-    if of(:trail, [version]).places.any(place => place.too_close.size < 39) {
+    if of(:trail, [version], Set()).places.any(place => place.too_close.size < 39) {
       surveys_with_a_call += 1
     }
   }

@@ -443,6 +443,12 @@ fn State.is_published(self, asked: Question) -> Bool {
   false
 }
 
+// Returns the questions to leave out of one season's tables, or with none out of those for all
+// seasons together. An ended season's tables never change, so nothing is hidden from them.
+pub fn State.hidden_from(self, season: Name?) -> Set<Question> {
+  if season is some(name) and @ended.has(name) { Set() } else { @hidden }
+}
+
 // Whether all that an ended season's tallies and tables are made from is as it was.
 spec fn State.keeps_ended_seasons_of(self, before: State) -> Bool {
   every name: Name {
