@@ -1,6 +1,6 @@
 #!/usr/bin/env python3
 """Checks the built server with real sockets and files: a refused start, a survey whose truth is
-known, a kill, junk, an older data folder, and the most data that the limits allow."""
+known, a kill, junk, older data folders, and the most data that the limits allow."""
 import os
 import pathlib
 import random
@@ -84,6 +84,23 @@ def check_folder_from_before_seasons():
         check_tables()
 
 
+def check_folder_from_before_hiding():
+    """The last build that couldn't hide wrote this folder, with 3,000 reports in each of two seasons."""
+    shutil.copytree(pathlib.Path(__file__).resolve().parent / "before-hiding", "unhidden")
+
+    def names(command):
+        return [line.split()[1] for line in ask(command)[1:]]
+
+    with server("unhidden"):
+        assert ask("hidden") == [] and names("usage trails") == ["rim", "mill"]
+        ask("hide trail:mill")
+
+    with server("unhidden"):
+        assert ask("seasons") == ["first reports 3000 ended", "second reports 3000 open"]
+        assert ask("hidden") == ["trail:mill"] and names("usage trails") == ["rim"]
+        assert names("usage trails first") == ["rim", "mill"]
+
+
 def check_largest():
     rng = random.Random(2)
     names = [f"trail:{i:064}" for i in range(2_000)]
@@ -122,8 +139,22 @@ def check_largest():
         assert len(rows) == 2_000 and {row[-1] for row in rows} == {"too-close"}
         assert len(ask("tallies 199 first")) == len(ask("tallies 199 second")) == 40
 
+        whole = ask("usage trails")
+        with timed("hiding 2,000 questions"):
+            for name in names:
+                ask(f"hide {name}")
+
+    with server("largest"):
+        assert ask("hidden") == names
+        assert len(ask("usage trails")) == len(ask("compare trails first second")) == 1
+        with timed("showing 2,000 questions"):
+            for name in names:
+                ask(f"show {name}")
+        assert ask("hidden") == [] and ask("usage trails") == whole
+
 
 check_every_address_is_refused()
 check_survey()
 check_folder_from_before_seasons()
+check_folder_from_before_hiding()
 check_largest()

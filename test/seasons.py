@@ -67,3 +67,9 @@ with server("seasons"):
     assert ask("seasons") == ended + ["s119 reports 108 open"]
     parts = [line for season in range(120) for line in ask(f"tallies 0 s{season}")]
     assert total(parts) == total(ask("tallies 0"))
+
+    # Phones don't wait any longer with the most that can be hidden.
+    for i in range(2_000):
+        ask(f"hide trail:{i:064}")
+    verdict = within_a_second("a verdict, all hidden", lambda: phone.send(ADDRESS, 0, 25, "y" * 100))
+    assert verdict == "counted"
