@@ -143,6 +143,14 @@ fn usage_in(saved: State, kind: Kind, season: Name?) -> List<Text> fails Refusal
     }
   }
 
+  // It leaves out just what's hidden, or nothing if its season has ended.
+  claim before ranking.of(_, _, left_out) {
+    every asked: Question {
+      left_out.has(asked)
+        == (saved.hidden.has(asked) and not (season is some(name) and saved.ended.has(name)))
+    }
+  }
+
   claim before usage_table.lines(shown_kind, shown) {
     shown_kind == kind and last ranking.of returned ranked and identical(shown, ranked)
   }
@@ -168,6 +176,14 @@ fn comparison_in(saved: State, kind: Kind, a: Name, b: Name) -> List<Text> fails
       and identical(later, saved.versions_in(b))
   }
 
+  // It leaves out just what's hidden, or nothing if both seasons have ended.
+  claim before comparison.of(_, _, _, left_out) {
+    every asked: Question {
+      left_out.has(asked)
+        == (saved.hidden.has(asked) and not (saved.ended.has(a) and saved.ended.has(b)))
+    }
+  }
+
   claim before comparison_table.lines(shown_kind, shown) {
     shown_kind == kind and last comparison.of returned compared and identical(shown, compared)
   }
@@ -178,8 +194,6 @@ fn comparison_in(saved: State, kind: Kind, a: Name, b: Name) -> List<Text> fails
   check_season(saved, a)
   check_season(saved, b)
   if a == b { fail Refusal { message: "name two different seasons" } }
-
-  // Nothing is left out if both seasons have ended.
   hidden = saved.hidden_from(a).union(saved.hidden_from(b))
   compared = comparison.of(kind, saved.versions_in(a), saved.versions_in(b), hidden)
   comparison_table.lines(kind, compared)

@@ -1,6 +1,6 @@
 // Compares two seasons' trails or pages, each with itself.
 import ./change { Call, Change }
-import ./estimate { Share, gather }
+import ./estimate { Share, gather, own_reports, own_share }
 import ./question { Kind, Name, Question }
 import ./questionnaire { Questionnaire }
 import ./ranking { is_asked, is_listed, names_listed }
@@ -32,8 +32,19 @@ pub fn of(
     row == row_for(Question { kind, name: row.name }, before, after, result.size)
   }
 
+  // What's hidden has no say in another question's shares.
+  claim every row in result {
+    is_own_share(row.before, Question { kind, name: row.name }, before)
+      and is_own_share(row.after, Question { kind, name: row.name }, after)
+  }
+
   names = names_listed(kind, before + after, hidden)
   names.map(name => row_for(Question { kind, name }, before, after, names.size))
+}
+
+spec fn is_own_share(shown: Share?, asked: Question, versions: [Questionnaire]) -> Bool {
+  share = shown else return own_reports(asked, versions) == 0
+  own_reports(asked, versions) != 0 and share == own_share(asked, versions)
 }
 
 fn row_for(

@@ -103,8 +103,25 @@ pub fn of(asked: Question, versions: [Questionnaire], list_size: Size) -> Estima
   spec weight = versions.sum(version => weight_of(asked, version))
   claim (result is none) == (reports == 0)
   claim if result is some(found) { found.follows_from(reports, users, weight, list_size) }
+  claim if result is some(found) {
+    found.share == own_share(asked, versions) and found.reports == own_reports(asked, versions)
+  }
 
   gather(asked, versions).estimate(list_size)
+}
+
+// A question's number of reports and its share don't depend on what else is in the list.
+pub spec fn own_reports(asked: Question, versions: [Questionnaire]) -> Int {
+  versions.sum(version => reports_about(asked, version))
+}
+
+pub spec fn own_share(asked: Question, versions: [Questionnaire]) -> Int {
+  users = versions.sum(version => users_of(asked, version))
+  rounded_share(users, versions.sum(version => weight_of(asked, version)))
+}
+
+spec fn rounded_share(users: Int, weight: Int) -> Int {
+  if weight <= 0 { 0 } else { (1_000 * min(max(users, 0), weight) + weight / 2) / weight }
 }
 
 // The share is the weighted mean, to the nearest tenth of a percent. Each end of the range is
@@ -176,6 +193,7 @@ pub fn caution(list_size: Size) -> Int {
 pub fn Evidence.estimate(self, list_size: Size) -> Estimate? {
   claim (result is none) == (@reports == 0)
   claim if result is some(found) { found.follows_from(@reports, @users, @weight, list_size) }
+  claim if result is some(found) { found.share == rounded_share(@users, @weight) }
 
   if @reports == 0 { return none }
 

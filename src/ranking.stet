@@ -1,5 +1,5 @@
 // Puts trails or pages in order of use, and says which places are too close to call.
-import ./estimate { Estimate, Share }
+import ./estimate { Estimate, Share, own_reports, own_share }
 import ./question { Kind, Name, Question }
 import ./questionnaire { Questionnaire }
 
@@ -28,6 +28,15 @@ pub fn of(kind: Kind, versions: [Questionnaire], hidden: Set<Question>) -> Ranki
   claim every name in result.unreported {
     estimate.of(Question { kind, name }, versions, list_size) is none
   }
+
+  // What's hidden has no say in another question's share or its number of reports.
+  claim every place in result.places {
+    place.entry.estimate.share == own_share(Question { kind, name: place.entry.name }, versions)
+      and place.entry.estimate.reports
+        == own_reports(Question { kind, name: place.entry.name }, versions)
+  }
+
+  claim every name in result.unreported { own_reports(Question { kind, name }, versions) == 0 }
 
   claim is_in_order(result.places)
   claim every_call_is_right(result.places) and makes_every_call(result.places)

@@ -77,6 +77,7 @@ pub fn State.publish(edit self, version: Version, take questions: Questions) fai
   claim if succeeds { @versions.row(version)?.questions == old questions }
   claim if fails { identical(self, old self) }
   claim @versions.differs_only_at(old @versions, version)
+  claim identical(@hidden, old @hidden)
   claim @keeps_ended_seasons_of(old self)
   claim if (old @versions).row(version) is some(was) and was.has_reports() {
     identical(self, old self)
@@ -184,6 +185,7 @@ pub fn State.count_all(edit self, reports: [Report]) -> List<Outcome> {
   claim @has_outcomes(old self, reports, result)
   claim @is_exactly_after(old self, reports)
   claim @keeps_answers_of(old self)
+  claim identical(@hidden, old @hidden)
 
   // No season ends or grows but the open one, which has whatever the ended ones don't.
   claim identical(@ended, old @ended) and @open_name == old @open_name
@@ -262,7 +264,7 @@ pub fn State.begin(edit self, take name: Name) fails BeginRefusal {
   spec ends = succeeds and old name != old @open_name and ending.reports() > 0
   claim succeeds == (old self).may_begin(old name, ending.reports())
   claim if succeeds { @open_name == old name } else { identical(self, old self) }
-  claim identical(@versions, old @versions)
+  claim identical(@versions, old @versions) and identical(@hidden, old @hidden)
   claim @keeps_ended_seasons_of(old self)
 
   // The season that ends keeps just the reports that it had, and no other is affected.
@@ -423,6 +425,17 @@ pub table HideRefusal | message: Str {
 
 // Hides a question, or shows it again. Asking for what's already so changes nothing.
 pub fn State.set_hidden(edit self, asked: Question, is_hidden: Bool) fails HideRefusal {
+  claim succeeds == (old self).may_set_hidden(asked, is_hidden)
+  claim if succeeds { @hidden.has(asked) == is_hidden }
+  claim if fails or (old @hidden).has(asked) == is_hidden { identical(self, old self) }
+  claim every other: Question {
+    other == asked or @hidden.has(other) == (old @hidden).has(other)
+  }
+
+  // No answer is lost, since nothing else changes.
+  claim identical(self, State { ..old self, hidden: @hidden })
+  claim @keeps_ended_seasons_of(old self)
+
   // A hidden question can be shown even if a correction has taken it out of every version.
   if @hidden.has(asked) {
     if not is_hidden { @hidden.swap_remove(asked) }
@@ -435,9 +448,25 @@ pub fn State.set_hidden(edit self, asked: Question, is_hidden: Bool) fails HideR
   @hidden.add(asked)
 }
 
+// The limit is written out as README.md gives it.
+spec fn State.may_set_hidden(self, asked: Question, is_hidden: Bool) -> Bool {
+  @hidden.has(asked)
+    or ((any version: Version { @is_asked_by(version, asked) })
+      and (not is_hidden or @hidden.size < 2_000))
+}
+
 fn State.is_published(self, asked: Question) -> Bool {
+  claim result == any version: Version { @is_asked_by(version, asked) }
+
   for row in @versions.all() {
-    if row.read(published => published.questions.has(asked)) { return true }
+    invariant every version: Version {
+      _rest.rows_left().has(version) or not @is_asked_by(version, asked)
+    }
+
+    if row.value().questions.has(asked) {
+      prove @is_asked_by(row.key(), asked)
+      return true
+    }
   }
 
   false
@@ -473,7 +502,7 @@ pub fn ended_season_reads_the_same(
 
   claim result
 
-  earlier = (before.tallies_in(name, version), before.versions_in(name))
-  later = (after.tallies_in(name, version), after.versions_in(name))
+  earlier = (before.tallies_in(name, version), before.versions_in(name), before.hidden_from(name))
+  later = (after.tallies_in(name, version), after.versions_in(name), after.hidden_from(name))
   proof_only(identical(later, earlier))
 }
