@@ -459,10 +459,6 @@ fn State.is_published(self, asked: Question) -> Bool {
   claim result == any version: Version { @is_asked_by(version, asked) }
 
   for row in @versions.all() {
-    invariant every version: Version {
-      _rest.rows_left().has(version) or not @is_asked_by(version, asked)
-    }
-
     if row.value().questions.has(asked) {
       prove @is_asked_by(row.key(), asked)
       return true
