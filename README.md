@@ -3,7 +3,8 @@ A server that estimates which park trails and guide pages are used, without gett
 from anyone. Each phone flips some of its yes-or-no answers at random, and sends them over UDP. The
 server keeps one tally for each questionnaire version and flip probability, corrects each for its
 noise, and shows rangers the estimates, their ranges, and which places are too close to call.
-They can also split the reports into seasons, and see what changed from one to another.
+They can also split the reports into seasons, see what changed from one to another, and hide a trail
+that has closed.
 
 ## Try it
 ```sh
@@ -63,7 +64,8 @@ falls   31.4%  31.0%    -0.4   -5.9   +5.1  too-close
 rim     70.5%  50.0%   -20.5  -26.0  -15.0  down
 ```
 - There's a row for each question in either season's table, by name. An ended season's table has only
-  the questions with reports in it, and the open season's has every published one.
+  the questions with reports in it, and the open season's has every published one. Hiding, below, takes
+  rows out.
 - **change** is the second season's share less the first's, in points. It's taken before they're rounded
   or cut off at 0 and 100%, so it can differ from **after** less **before**. It's kept within 100 points.
 - Its margin is √(ln(2L / 0.05) × (1/Wa + 1/Wb) / 2), where L is the number of rows, and Wa and Wb are the
@@ -75,6 +77,15 @@ Every batch of reports rewrites the whole store, so verdicts slow down as season
 seasons, each with three versions of 100 questions at five flips, a verdict takes about 0.2 s and a table
 up to 0.4 s. A season that uses every version, question and flip there's room for adds 4 MB on disk and
 35 MB of memory. With 40 of those, a verdict or a table takes 1 to 3 s.
+
+## Hiding a closed trail
+After `hide trail:mill`, the mill has no row in `usage` or `compare`. The places, the too-close column and
+L come from the rows that are left, so their ranges get a little narrower. It stays hidden, whatever is
+published, until `show trail:mill`.
+- **An ended season's tables never change, so they keep every row.** That's `usage` for an ended season,
+  and `compare` for two ended ones. A comparison with the open season leaves hidden questions out.
+- Phones notice nothing. Their answers about a hidden question are still counted, and `versions` and
+  `tallies` still give it.
 
 ## The rangers' protocol (TCP)
 Each command is a line. The reply is `ok N` and then N lines, or `error` and the reason. The connection
@@ -90,13 +101,16 @@ isn't encrypted, so keep this port on a private network.
 | `tallies VERSION [SEASON]` | Lists its uncorrected tallies, as in `flip 25 reports 3 yeses 2 0 1`, for one season or all together |
 | `usage trails [SEASON]`, `usage pages [SEASON]` | Shows the first table above, for one season or all together |
 | `compare trails A B`, `compare pages A B` | Shows what changed from season A to season B, whichever came first |
+| `hide QUESTION`, `show QUESTION` | Hides a question, written as for `publish`, or brings it back. If it's already so, nothing changes. Both refuse one that's neither hidden nor asked by any version |
+| `hidden` | Lists the hidden questions, as in `trail:mill`: pages and then trails, each by name |
 | `quit` | Closes the connection |
 
 **Check `versions` before a guide goes out.** A version's first report fixes its questions for good, even
 if they're wrong, and phones whose guide has another number of questions then forget their reports.
 
 A version is a number from 0 to 4294967295, and a name is 1 to 64 of `a-z`, `0-9` and `-`. There's room
-for 200 versions, 500 questions in each, 2,000 different questions in all, and 120 seasons.
+for 200 versions, 500 questions in each, 2,000 different questions in all (hidden or not), and 120
+seasons. Up to 2,000 questions can be hidden.
 
 ## The phones' protocol (UDP)
 demo/phone.py is a working client. Each message is one datagram of text, of up to 1,200 bytes.
@@ -170,8 +184,9 @@ saved whole or not at all, and the libraries' word for what they do.
   weight, or else 0 or 100%. The logarithm in that formula is only tested.
 - A further report never increases a question's margin, before that's rounded or cut off at 0 and 100%.
 - A version that doesn't ask a question adds nothing to its share, its range or its number of reports.
-- A ranking has each trail or page once, with its own estimate from every stored version (unless a
-  season is named), and with the highest share first. One is unranked just when it has no reports.
+- A ranking has each trail or page once, apart from those that hiding leaves out, with its own estimate
+  from every stored version (unless a season is named), and with the highest share first. One is
+  unranked just when it has no reports.
 - Two places are too close to call exactly when their ranges overlap. So if the true shares are in
   their ranges, every other call is right. Joining places into runs, such as 2-5, loses and adds none.
 - A command runs only on a connection whose token the library has accepted.
@@ -181,19 +196,30 @@ saved whole or not at all, and the libraries' word for what they do.
 - The open season and the ended ones add up to each count of each version. Counting a report changes no
   ended season, and one that ends keeps just what it had, so the next begins with nothing.
 - No change to the store alters an ended season, or ends one with fewer than 100 reports. The server also
-  checks both on every change. After publishing, counting or beginning a season, an ended one gives the
-  same tallies, and its tables are made from the same questions and counts.
+  checks both on every change. After publishing, counting, hiding, showing or beginning a season, an
+  ended one gives the same tallies, and its tables are made from the same questions and counts.
 - `begin` is accepted just when it repeats the open season's name, or else the name hasn't ended and the
   open season is empty, or has 100 reports and isn't the 120th. A refusal changes nothing. Adding up a
   season's number of reports, here and above, is only tested.
 - A season's table is made from its own tallies, and a comparison from those of the two that were named.
-  It has each question of either table once, with the shares that those tables show.
+  It has each question of either table once, apart from those that hiding leaves out, with the shares
+  that those tables show.
 - A change, and each end of its range, follow the formula and the rounding above, with the same
   only-tested logarithm. Use is called up or down just when its whole range is on that side of zero, and
   then the unrounded shares differ by at least the margin.
 - A call is `unknown` just when a season has no reports about the question, and always if it didn't ask.
 - *That no ended season has more of a count than the whole is checked whenever the open one is worked
   out. These too end at the numbers.*
+
+**Hiding**
+- Hiding or showing a question changes nothing that's stored but whether that one is hidden, and a report
+  is counted the same whatever is hidden. Publishing, counting and beginning a season hide and show nothing.
+- Both are accepted just when the question is hidden, or else some version asks it and it wouldn't be the
+  2,001st to be hidden. A refusal changes nothing, and nor does asking for what's already so.
+- A table leaves out just the questions that are hidden at the time, or none if it's only of ended seasons.
+  Its ranges allow for the number of rows that are left.
+- A question's share and its number of reports come from its own tallies alone, whatever else is hidden.
+- *These end at the numbers too.*
 
 ## What's only tested
 - That the ranges hold 19 times in 20, in simulated surveys. Hoeffding's bound itself isn't proved
@@ -204,6 +230,9 @@ saved whole or not at all, and the libraries' word for what they do.
   against a plain list of reports for each, and on a data folder from before there were seasons.
 - That an ended season's table has no question without reports, the order of seasons and of a
   comparison's rows, and that a verdict and each table come within a second with the 120 seasons above.
+- That hiding works as a whole: through crashes and a bad disk, with rangers and a report acting at once,
+  on an older data folder, and with 2,000 hidden. Once all are shown again, the tables read just as on a
+  server that never hid any. The list that `hidden` gives, and its order, are only tested too.
 - That further reports move a share no further than what they say is worth.
 - That the parts work together: every datagram that's received is handled, a command reaches the right
   code, and a report counts at most once and a confirmed one is kept. That's tested through crashes,
