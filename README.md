@@ -141,7 +141,13 @@ something about a route, and they travel unencrypted. So a long questionnaire ca
 
 ## What's proved
 These hold for every input, unless the code panics first. They take the store's word that a change is
-saved whole or not at all, and the libraries' word for what they do.
+saved whole or not at all, and the libraries' word for what they do. They don't cover these:
+- **Nothing is proved about what's left in memory, or about the bytes in the store's files.** Senders'
+  addresses do stay in memory after their replies, with their randomized answers. See REVIEWS.md.
+- Reading a datagram or a command, passing it to the right code, and writing the reply as text are only
+  tested. The proofs end at the verdict, the stored rows or a table's numbers.
+- A `publish`, `begin`, `hide` or `show` that the rules below allow can still fail to be saved. The ranger
+  is then told to repeat it, and unlike a refusal, it may have taken effect.
 
 **Counting**
 - A batch adds exactly its reports' answers to the tallies for their own versions and flip
@@ -155,10 +161,10 @@ saved whole or not at all, and the libraries' word for what they do.
 - Each ticket in a batch gets its own report's verdict, which is addressed to the phone that sent it.
   `counted` is only said once the store has confirmed it, and `unsaved` only if the batch wasn't given
   to the store, or the store says that nothing was saved.
-- A new ticket is good, unless its random number is already used. It lasts through the next period,
-  and a period lasts at least five minutes unless it has a flood of its own.
+- A new ticket is good, unless its random number is already used. Tickets are issued in periods, and a
+  ticket lasts through the period after its own. That's at least five minutes, unless a flood of reports
+  cuts it short. That a flood means a million reports isn't proved.
 - A ticket from another run of the server is never usable. Runs are told apart by 64 random bits.
-- *These start from a datagram that's been parsed, and end at the verdict that's to be written.*
 
 **What's stored**
 - No change to the store lowers a count, or alters the questions of a version that has reports. The
@@ -166,15 +172,14 @@ saved whole or not at all, and the libraries' word for what they do.
 - A list of questions is published just when it repeats what the version has, or else the version has
   no reports and there's room. A refusal changes nothing, and no other version is ever affected.
 - No tally can have a flip probability under 10%.
-- If two visitors in one tally trade their answers to a question, the version's row is just the same.
-- The code that handles phones can store only through two functions, and neither takes an address or a
-  ticket. It writes to the log only in functions that aren't given a report either.
-- A UDP socket is opened only on `localhost` or on a full address that doesn't mean every address, and
-  no such host is refused. That the runtime then keeps no list of senders is its own word.
+- If two visitors in one tally trade their answers to a question, the stored tally is just the same.
+  A tally with one report is still that visitor's randomized answers.
+- The code that handles phones can write to the store only through two functions, and neither takes an
+  address or a ticket. It writes to the log only in functions that aren't given a report either.
+- The server listens for phones only on `localhost` or an exact address, and `--phones` accepts any of
+  those. That the runtime then keeps no list of senders is its own word.
 - After saving a batch, the server asks for earlier tallies to be erased before it confirms a report.
   It saves no other batch until the store says that they have been.
-- *These are about the rows, and not the bytes in the store's files or in memory. A tally with one
-  report is still that visitor's randomized answers.*
 
 **What rangers read**
 - A question's share is the mean of its tallies, each corrected and weighted with its own flip
@@ -190,11 +195,11 @@ saved whole or not at all, and the libraries' word for what they do.
 - Two places are too close to call exactly when their ranges overlap. So if the true shares are in
   their ranges, every other call is right. Joining places into runs, such as 2-5, loses and adds none.
 - A command runs only on a connection whose token the library has accepted.
-- *These end at the numbers. Writing them as text is only tested.*
 
 **Seasons**
 - The open season and the ended ones add up to each count of each version. Counting a report changes no
-  ended season, and one that ends keeps just what it had, so the next begins with nothing.
+  ended season, and one that ends keeps just what it had, so the next begins with nothing. That the ended
+  seasons never have more than the whole is checked whenever the open one is read.
 - No change to the store alters an ended season, or ends one with fewer than 100 reports. The server also
   checks both on every change. After publishing, counting, hiding, showing or beginning a season, an
   ended one gives the same tallies, and its tables are made from the same questions and counts.
@@ -208,18 +213,16 @@ saved whole or not at all, and the libraries' word for what they do.
   only-tested logarithm. Use is called up or down just when its whole range is on that side of zero, and
   then the unrounded shares differ by at least the margin.
 - A call is `unknown` just when a season has no reports about the question, and always if it didn't ask.
-- *That no ended season has more of a count than the whole is checked whenever the open one is worked
-  out. These too end at the numbers.*
 
 **Hiding**
 - Hiding or showing a question changes nothing that's stored but whether that one is hidden, and a report
   is counted the same whatever is hidden. Publishing, counting and beginning a season hide and show nothing.
-- Both are accepted just when the question is hidden, or else some version asks it and it wouldn't be the
-  2,001st to be hidden. A refusal changes nothing, and nor does asking for what's already so.
-- A table leaves out just the questions that are hidden at the time, or none if it's only of ended seasons.
-  Its ranges allow for the number of rows that are left.
+- `hide` and `show` are refused only for a question that's neither hidden nor asked by any version, or for
+  hiding a 2,001st, and those are always refused. A refusal changes nothing, and nor does asking for what's
+  already so.
+- A table that's only of ended seasons keeps its hidden questions. Any other leaves out just those that are
+  hidden at the time, and its ranges allow for the number of rows that are left.
 - A question's share and its number of reports come from its own tallies alone, whatever else is hidden.
-- *These end at the numbers too.*
 
 ## What's only tested
 - That the ranges hold 19 times in 20, in simulated surveys. Hoeffding's bound itself isn't proved
