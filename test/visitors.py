@@ -2,6 +2,7 @@
 import array
 import mmap
 import random
+import select
 import socket
 import time
 
@@ -78,6 +79,9 @@ class Visitor:
         self.socket.send(f"report {self.ticket} {version} {flip} {self.answers}".encode())
         return self
 
+    def has_reply(self):
+        return bool(select.select([self.socket], [], [], 0)[0])
+
     def verdict(self):
         ticket, verdict = self.socket.recv(100).decode().split()
         assert ticket == self.ticket
@@ -96,6 +100,13 @@ def begin_survey(questions=40):
 
 def yeses(visitors):
     return [column.count("y") for column in zip(*(visitor.answers for visitor in visitors))]
+
+
+def tally_forms(visitors):
+    """Returns their tally as a list holds it, as the store writes counts under 128, and as a ranger
+    reads it. The difference between two tallies can be one visitor's answers."""
+    counts = yeses(visitors)[-RUN:]
+    return [array.array("q", counts).tobytes(), bytes(counts), " ".join(map(str, counts)).encode()]
 
 
 def expect_tally(visitors):
