@@ -1,6 +1,10 @@
 // RANGER_TOKENS=NAME:TOKEN,... trail-survey --phones HOST:PORT --rangers HOST:PORT [--data DIR]
 //
 // Estimates which trails and guide pages are used, from answers that phones have randomized.
+
+// Otherwise a visitor's address and answers would stay in freed memory, as would earlier tallies.
+must wipe memory
+
 import addr
 import cli
 import net
