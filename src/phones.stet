@@ -1,6 +1,10 @@
 // Collects reports over UDP, and saves them in batches. This code holds a sender's address only
 // until it has its reply, and the store is given nothing but the reports.
+//
+// A function's variables are wiped only as it returns, and `collect` goes on until shutdown. So
+// those that hold a datagram or an address mustn't be inlined into it.
 import error
+import hint
 import net
 import tasks
 import server/rules
@@ -18,11 +22,12 @@ const save_timeout = 10s
 data Datagram { sender: net.Peer, bytes: List<u8> }
 data Waiting { sender: net.Peer, report: Report }
 
+// Each of `batch` is in a box, since a map's own memory is only wiped when the whole map is freed.
 // `submitted` has the ticket of each report that has ever been passed to `save`.
 type Collector {
   socket: read net.Socket,
   tickets: Tickets,
-  batch: Map<Ticket, Waiting> = Map(),
+  batch: Map<Ticket, Box<Waiting>> = Map(),
   submitted: ProofOnly<List<Ticket>> = proof_only([]),
 }
   // No ticket's report is counted twice.
@@ -47,15 +52,13 @@ pub fn collect(socket: net.Socket) {
   claim before Tickets.new(run, _) { last random_u64 returned run and not Tickets.new called }
 
   var collector = Collector { socket, tickets: Tickets(random_u64(), Clock.monotonic()) }
-  while receive(socket) is some(first) {
+  while collector.handle_next(begins_batch: true) {
     invariant collector.batch.is_empty()
 
-    // This comes between batches, so that no ticket expires while its report is waiting.
-    collector.tickets.advance(Clock.monotonic())
-
-    collector.handle(first)
     tasks.limit_waits(gather_time, () => {
-      for _ in 1..max_batch_size { collector.handle(receive(socket) else return) }
+      for _ in 1..max_batch_size {
+        if not collector.handle_next(begins_batch: false) { return }
+      }
     })
 
     // A shutdown doesn't lose the reports that have arrived.
@@ -92,11 +95,27 @@ fn Collector.tell(self, sender: net.Peer, ticket: Ticket, verdict: Verdict) {
   @reply(sender, datagrams.report_reply(ticket, verdict))
 }
 
+// Waits for a datagram and handles it. Returns false if none came.
+fn Collector.handle_next(edit self, begins_batch: Bool) -> Bool {
+  proved require @batch.is_empty() or not begins_batch
+
+  claim result or identical(@batch, old @batch)
+
+  hint.no_inline()
+  datagram = receive(@socket) else return false
+
+  // This comes between batches, so that no ticket expires while its report is waiting.
+  if begins_batch { @tickets.advance(Clock.monotonic()) }
+
+  @handle(datagram)
+  true
+}
+
 fn Collector.handle(edit self, datagram: Datagram) {
   // A report joins the batch just when its ticket is good, and no copy of it is there already.
   claim match datagrams.parse(datagram.bytes) {
     some(:report(ticket, report)) if (old self).is_unused(ticket) => @batch.get(ticket)
-        == Waiting { sender: datagram.sender, report }
+        == Box.of(Waiting { sender: datagram.sender, report })
       and every other: Ticket {
         other == ticket or @batch.get(other) == (old @batch).get(other)
       }
@@ -118,7 +137,7 @@ fn Collector.handle(edit self, datagram: Datagram) {
 
     // The first copy's reply is on its way.
     :report(ticket, _) | :bad_report(ticket, _) if @batch.has(ticket) => {}
-    :report(ticket, report) => @batch[ticket] = Waiting { sender, report }
+    :report(ticket, report) => @batch[ticket] = Box.of(Waiting { sender, report })
     :bad_report(ticket, verdict) => @settle(ticket, sender, verdict)
   }
 }
@@ -162,8 +181,10 @@ fn Collector.finish_batch(edit self) {
 
   claim if succeeds { Collector.tell.calls.size == waited.size }
 
+  hint.no_inline()
   if @batch.is_empty() { return }
-  batch = replace(edit @batch, Map())
+  var batch = replace(edit @batch, Map())
+  batch_tickets = batch.keys()
 
   // This has nothing to rewrite unless the last erasing failed, or a version has been published.
   verdicts = if erase_history() {
@@ -173,13 +194,15 @@ fn Collector.finish_batch(edit self) {
   }
 
   if verdicts.any(verdict => verdict is :counted | :unsure) { _ = erase_history() }
-  for i, entry in batch.entry_list() {
+  for i, ticket in batch_tickets {
     invariant every j in 0..i { @tickets.verdict(waited[j].key) == verdicts.get(j) }
 
-    @settle(entry.key, entry.value.sender, verdicts[i])
+    // Each phone is forgotten as it's told, since the others' replies may have to wait.
+    waiting = batch.swap_remove(ticket) else panic("it was just listed")
+    @settle(ticket, waiting.sender, verdicts[i])
   }
 
-  @submitted = proof_only(@submitted + batch.keys())
+  @submitted = proof_only(@submitted + batch_tickets)
 }
 
 // Counts the reports in one change, and returns their verdicts once that's on disk.
