@@ -10,7 +10,7 @@ import ./state { Report }
 import ./tally { Flip, min_flip }
 import ./tickets { Ticket, Verdict }
 
-pub const max_size = 1_200
+const max_size = 1_200
 
 const ticket_size = 40
 const min_hello_size = "ticket \n".size + ticket_size
@@ -20,6 +20,7 @@ pub type Request = hello | report(Ticket, Report) | bad_report(Ticket, Verdict)
 pub fn parse(datagram: [u8]) -> Request? {
   claim if result is some(:bad_report(_, verdict)) { verdict is :reliable | :invalid }
 
+  if datagram.size > max_size { return none }
   match (try datagram.utf8()).words().list() {
     ["hello", ..] if datagram.size >= min_hello_size => :hello
     ["report", ticket_word, version, flip, answers] => {

@@ -17,10 +17,14 @@ expect parse("report {word} {each("4294967296 25 y", "v3 25 y", "3 25 y?n")}")
 
 expect parse(each("", "report", "report {word} 3 25", "report {word}00 3 25 y")) is none
 
+expect parse(each("hello", "report {word} 3 25 y").pad_end(1_200)) is not none
+expect parse(each("hello", "report {word} 3 25 y").pad_end(1_201)) is none
+
 test "any report reads back" (sent: Ticket, report: Report) {
   answers = report.answers.map(is_yes => if is_yes { "y" } else { "n" }).join("")
-  request = parse("report {ticket_text(sent)} {report.version} {report.flip} {answers}")
-  expect request == if report.answers.is_empty() { none } else { :report(sent, report) }
+  datagram = "report {ticket_text(sent)} {report.version} {report.flip} {answers}"
+  is_request = not report.answers.is_empty() and datagram.size <= 1_200
+  expect parse(datagram) == if is_request { :report(sent, report) } else { none }
 }
 
 test "no reply is longer than the shortest request that gets it" (sent: Ticket, verdict: Verdict) {

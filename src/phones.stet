@@ -19,6 +19,10 @@ const max_batch_size = 10_000
 
 const save_timeout = 10s
 
+// No UDP datagram can be this long, since its length has to fit in 16 bits.
+const impossible_size = 65_536
+const unsendable = [u8(0); impossible_size]
+
 data Datagram { sender: net.Peer, bytes: List<u8> }
 data Waiting { sender: net.Peer, report: Report }
 
@@ -28,6 +32,7 @@ type Collector {
   socket: read net.Socket,
   tickets: Tickets,
   batch: Map<Ticket, Box<Waiting>> = Map(),
+  latest_sender: net.Peer? = none,
   submitted: ProofOnly<List<Ticket>> = proof_only([]),
 }
   // No ticket's report is counted twice.
@@ -61,8 +66,11 @@ pub fn collect(socket: net.Socket) {
       }
     })
 
+    collector.overwrite_receivers()  // Saving may take seconds.
+
     // A shutdown doesn't lose the reports that have arrived.
     tasks.uncanceled(save_timeout, () => collector.finish_batch())
+    collector.overwrite_receivers()
   }
 }
 
@@ -79,14 +87,32 @@ fn random_u64() -> u64 {
   Random.bytes(8).be64(0) else panic("there are eight bytes")
 }
 
+// Even a datagram that's too long is received, so that its sender takes the last one's place.
 fn receive(socket: net.Socket) -> Datagram? {
   var bytes = List<u8>()
-  :ok(_, sender) = Udp.receive(socket, edit bytes, datagrams.max_size) else return none
+  :ok(_, sender) = Udp.receive(socket, edit bytes, impossible_size - 1) else return none
   Datagram { sender, bytes }
 }
 
 // A phone that gets no reply asks again, so one that can't be sent needs no handling.
 fn Collector.reply(self, sender: net.Peer, text: Str) { _ = Udp.reply(@socket, sender, text) }
+
+// `Udp.reply` leaves copies of its receiver's address, which aren't wiped. This leaves only the
+// latest sender's, and sends nothing. test/memory_drawn.py checks that it works on each build.
+//
+// Some of the copies are in a fixed place, which only another reply overwrites. The rest are just
+// beyond their caller's variables, so `zeros` covers them. This function's own are beyond that, so
+// call it only from `collect`, to keep them in one place.
+fn Collector.overwrite_receivers(self) {
+  hint.no_inline()
+  latest = @latest_sender else return
+  var zeros = [u8(0); 2_048]
+  _ = Udp.reply(@socket, latest, unsendable)
+  keep_until_here(edit zeros)
+}
+
+// Stops the compiler from leaving out a variable that nothing reads.
+fn keep_until_here(edit _bytes: [u8]) { hint.no_inline() }
 
 fn Collector.tell(self, sender: net.Peer, ticket: Ticket, verdict: Verdict) {
   // A phone is only ever told what's on record for its ticket.
@@ -103,6 +129,7 @@ fn Collector.handle_next(edit self, begins_batch: Bool) -> Bool {
 
   hint.no_inline()
   datagram = receive(@socket) else return false
+  @latest_sender = datagram.sender
 
   // This comes between batches, so that no ticket expires while its report is waiting.
   if begins_batch { @tickets.advance(Clock.monotonic()) }
