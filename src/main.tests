@@ -346,6 +346,17 @@ test "a report that's waiting as its ticket's last period ends is confirmed, and
   })
 }
 
+// test/flood.py has the periods that end early, which take too many reports for a scene.
+test "a period that runs its full time logs nothing" {
+  with_survey(() => {
+    since = checkpoint()
+    for _ in 0..10 { expect submit("1 25 yn") == "counted" }
+    wait(6m)
+    expect get_ticket()[16..24] == "00000001"  // That's its period.
+    expect since.log_lines().is_empty()
+  })
+}
+
 test "a correction that races with the first report never changes what the report meant" {
   with_survey(() => {
     ticket = get_ticket()

@@ -24,8 +24,9 @@ def command_line(phones_host, data):
 
 
 @contextlib.contextmanager
-def server(data):
-    with subprocess.Popen(command_line(ADDRESS[0], data), env=ENV, stdout=subprocess.PIPE) as process:
+def server(data, log=None):
+    command = command_line(ADDRESS[0], data)
+    with subprocess.Popen(command, env=ENV, stdout=subprocess.PIPE, stderr=log) as process:
         try:
             for _ in range(2):
                 assert process.stdout.readline().startswith(b"listening")
