@@ -52,6 +52,7 @@ pub fn collect(socket: net.Socket) {
   // it has been erased, whether that was in this run or an earlier one.
   claim before save(_) { is_history_erased() }
 
+  claim never uses Tickets.advance except [Collector.handle_next]
   claim never uses save except [Collector.finish_batch]
   claim never uses datagrams.report_reply except [Collector.tell]
   claim before Tickets.new(run, _) { last random_u64 returned run and not Tickets.new called }
@@ -126,6 +127,9 @@ fn Collector.handle_next(edit self, begins_batch: Bool) -> Bool {
   proved require @batch.is_empty() or not begins_batch
 
   claim result or identical(@batch, old @batch)
+
+  // Whatever cuts tickets' lives short, the log gets one line about it, and otherwise none.
+  claim Log.line.calls.size == if @tickets.has_cut_short(old @tickets) { 1 } else { 0 }
 
   hint.no_inline()
   datagram = receive(@socket) else return false

@@ -86,6 +86,11 @@ pub fn Tickets.record(edit self, ticket: Ticket, verdict: Verdict) {
   @used_in_period += 1
 }
 
+// Whether the period that was open in `before` has ended, with less than five minutes gone.
+pub spec fn Tickets.has_cut_short(self, before: Tickets) -> Bool {
+  @period != before.period and @period_began - before.period_began < 5m
+}
+
 // Begins a new period if it's time to.
 pub fn Tickets.advance(edit self, now: MonotonicTime, limit: Size = max_per_period) {
   // A ticket lasts through the next period, which is five minutes long unless it has a flood
