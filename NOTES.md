@@ -29,6 +29,7 @@
 15. Hiding loses no answers. Once everything is shown again, every table is as if nothing had ever been
     hidden.
 16. Hiding one question never changes another's share or its number of reports.
+17. The log never has a phone's address, ticket or answers.
 
 ## Other rules
 - The least flip is 10%, whatever the number of questions. That hides one answer, and not a route: at
@@ -43,6 +44,8 @@
   and they count like any others.
 - Losing a report at a restart, even a clean one, is better than counting it twice. So any ticket from
   before the restart is answered `unsure`, even if it was never used.
+- A period ends when the first batch after its five minutes or its million reports begins. So a flood is
+  logged then, and not at all if the period has had its five minutes by that time.
 - An estimate that noise takes below 0% or above 100% is shown at that end, with its usual margin.
 - Places with the same estimate are listed by name. A question with no reports comes last, unranked.
 - Reports are saved in batches, so a verdict takes about 200 ms. A copy that arrives meanwhile gets no

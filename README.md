@@ -139,6 +139,12 @@ addresses in memory. So the server refuses to start with one, and exits with sta
 Anything else gets no reply. Flipping makes each answer deniable, but many answers together still say
 something about a route, and they travel unencrypted. So a long questionnaire calls for a higher FLIP.
 
+Tickets are issued in periods of five minutes. A million reports end a period early, even if they're all
+refused, and a phone whose unused ticket expires is told `unsure`. Each time, the log gets this line:
+```
+a flood of reports ended a ticket period early, so slow phones may be losing reports
+```
+
 ## What's proved
 These hold for every input, unless the code panics first. They take the store's word that a change is
 saved whole or not at all, and the libraries' word for what they do. They don't cover these:
@@ -164,6 +170,8 @@ saved whole or not at all, and the libraries' word for what they do. They don't 
 - A new ticket is good, unless its random number is already used. Tickets are issued in periods, and a
   ticket lasts through the period after its own. That's at least five minutes, unless a flood of reports
   cuts it short. That a flood means a million reports isn't proved.
+- Each period that ends before its five minutes writes one line to the log, and no other period writes
+  any. The line's words are only tested.
 - A ticket from another run of the server is never usable. Runs are told apart by 64 random bits.
 
 **What's stored**

@@ -44,7 +44,7 @@ type Collector {
 pub fn collect(socket: net.Socket) {
   // Nothing that can store is given a sender or a ticket, and our own logging isn't given a report.
   claim never uses saved_state.Store except [save, erase_history]
-  claim never uses Log except [give_up, erase_history, saved_state.Database.change]
+  claim never uses Log except [give_up, warn_of_flood, erase_history, saved_state.Database.change]
   claim never uses Stdout
   claim never uses files except [saved_state.Store]
 
@@ -136,10 +136,14 @@ fn Collector.handle_next(edit self, begins_batch: Bool) -> Bool {
   @latest_sender = datagram.sender
 
   // This comes between batches, so that no ticket expires while its report is waiting.
-  if begins_batch { @tickets.advance(Clock.monotonic()) }
+  if begins_batch and @tickets.advance(Clock.monotonic()) { warn_of_flood() }
 
   @handle(datagram)
   true
+}
+
+fn warn_of_flood() {
+  Log.line("a flood of reports ended a ticket period early, so slow phones may be losing reports")
 }
 
 fn Collector.handle(edit self, datagram: Datagram) {

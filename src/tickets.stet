@@ -91,8 +91,14 @@ pub spec fn Tickets.has_cut_short(self, before: Tickets) -> Bool {
   @period != before.period and @period_began - before.period_began < 5m
 }
 
-// Begins a new period if it's time to.
-pub fn Tickets.advance(edit self, now: MonotonicTime, limit: Size = max_per_period) {
+// Begins a new period if it's time to. Returns whether a flood has ended the last one early.
+pub fn Tickets.advance(
+  edit self,
+  now: MonotonicTime,
+  limit: Size = max_per_period,
+) -> ignorable Bool {
+  claim result == @has_cut_short(old self)
+
   // A ticket lasts through the next period, which is five minutes long unless it has a flood
   // of its own.
   claim every ticket: Ticket {
@@ -106,9 +112,11 @@ pub fn Tickets.advance(edit self, now: MonotonicTime, limit: Size = max_per_peri
   claim @period_began == if @period == old @period { old @period_began } else { now }
   claim @used_in_period == if @period == old @period { old @used_in_period } else { 0 }
 
-  if now - @period_began < period_length and @used_in_period < limit { return }
+  is_early = now - @period_began < period_length
+  if is_early and @used_in_period < limit { return false }
   @previous = replace(edit @current, Map())
   @period += 1
   @period_began = now
   @used_in_period = 0
+  is_early
 }

@@ -45,6 +45,17 @@ test "a ticket that's issued at the end of a flood is still good once the flood 
   expect tickets.verdict(honest) is none
 }
 
+test "a flood is reported once, and only if its period ends early" {
+  start = Clock.monotonic()
+  var tickets = Tickets(7, start)
+  for number in 0..10 { tickets.record(tickets.issue(u64(number)), :invalid) }
+
+  (elapsed, is_early) = each((0s, true), (5m - 1ms, true), (5m, false))
+  expect not tickets.advance(start, limit: 11)
+  expect tickets.advance(start + elapsed, limit: 10) == is_early
+  expect not tickets.advance(start + elapsed, limit: 10)
+}
+
 // Anyone who has seen a ticket can make up others, for its period or the one before.
 type Step = use_new | use_earlier | pass_minutes(Minutes) | issue
 type Minutes = Int where 0 <= it <= 6
