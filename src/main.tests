@@ -170,6 +170,24 @@ test "quit closes the connection" {
   })
 }
 
+test "words after versions or quit are refused, and the connection stays open" {
+  with_server(() => {
+    expect ask("publish 1 trail:rim") == "ok 0"
+    reply = write_bytes("ranger", "login {token}\nversions 1\nquit now\nversions\n", 1s)
+    expect reply.bytes().utf8_lossy() == """
+      ok 0
+      error write versions by itself
+      error write quit by itself
+      ok 1
+      1 trail:rim
+
+      """
+
+    last = write_bytes("ranger", "{each("version", "login {token}")}\nversions\n", 1s)
+    expect last.bytes() == "error unknown command\n" and last.is_closed()
+  })
+}
+
 // ## Reports
 
 test "confirmed reports are tallied by flip probability, and survive a power failure" {
