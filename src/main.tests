@@ -188,6 +188,43 @@ test "words after versions or quit are refused, and the connection stays open" {
   })
 }
 
+// These are the commands in README.md that can follow `login`.
+type Verb =
+  | publish
+  | versions
+  | begin
+  | seasons
+  | tallies
+  | usage
+  | compare
+  | hide
+  | show
+  | hidden
+  | quit
+
+table Argument | word: Str {
+  number       | "1"
+  kind         | "trails"
+  season       | "first"
+  question     | "trail:rim"
+  junk         | "?"
+}
+
+type Arguments = List<Argument> where it.size <= 4
+
+test "whatever follows a command's name, only quit by itself closes the connection" (
+  arguments: Arguments,
+) {
+  set_time_limit(120s)
+  with_survey(() => {
+    for verb in Verb.all {
+      line = "{verb.name} {arguments.map(argument => argument.word).join(" ")}"
+      reply = write_bytes(verb.name, "login {token}\n{line}\n", 1s)
+      expect reply.is_closed() == (verb is :quit and arguments.is_empty())
+    }
+  })
+}
+
 // ## Reports
 
 test "confirmed reports are tallied by flip probability, and survive a power failure" {
