@@ -68,4 +68,5 @@
 - Versions, ended seasons and tallies can't be removed or reset. To start afresh, use another data
   folder.
 - Any ranger may publish, begin a season, or hide or show a question for all rangers. A wrong token, an
-  unknown command or ten idle minutes close the connection.
+  unknown command, a second `login` or ten idle minutes close the connection. Any other command with the
+  wrong words after it is refused, and the connection stays open.

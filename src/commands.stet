@@ -33,6 +33,7 @@ pub fn parse(words: [Str]) -> Command? fails Refusal {
     ["publish", version, _, ..] => :publish(parse_version(version), parse_questions(words[2..]))
     ["publish", ..] => fail Refusal { message: "write publish VERSION QUESTION..." }
     ["versions"] => :versions
+    ["versions", ..] => fail Refusal { message: "write versions by itself" }
     ["begin", name] => :begin(parse_season(name))
     ["begin", ..] => fail Refusal { message: "write begin NAME" }
     ["seasons"] => :seasons
@@ -51,6 +52,9 @@ pub fn parse(words: [Str]) -> Command? fails Refusal {
     ["show", ..] => fail Refusal { message: "write show QUESTION" }
     ["hidden"] => :hidden
     ["hidden", ..] => fail Refusal { message: "write hidden by itself" }
+
+    // By itself it closes the connection, and never gets here.
+    ["quit", ..] => fail Refusal { message: "write quit by itself" }
     else => none
   }
 }
