@@ -7,7 +7,7 @@ import sys
 import time
 
 sys.dont_write_bytecode = True
-from harness import send_together, server
+from harness import ask, send_together, server
 from visitors import (
     RNG, Visitor, answer_forms, begin_survey, expect_tally, new_addresses, read_memory, search,
     tally_forms, traces,
@@ -91,9 +91,10 @@ def check_runs(seed):
             # Only a copy may have been sent more than was expected.
             assert not any(v.has_reply() for v, kind in zip(visitors, kinds) if kind != "copy"), steps
 
-        # The search does find what's meant to be there.
-        assert tally_forms(counted)[0] in read_memory(process)
-        expect_tally(counted)
+            # The search does find what's meant to be there. What a ranger reads mustn't stay either.
+            assert tally_forms(counted)[0] in read_memory(process)
+            expect_tally(counted)
+            ask("usage trails first")
 
 
 def check_full_batch():

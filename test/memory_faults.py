@@ -57,6 +57,13 @@ def check_failing_disk(call, fault, verdict):
         expect_forgotten(process, unwanted, verdict)
 
 
+def check_failing_erasure():
+    with with_fault("unerased", "fsync", "error=EIO", 1) as (process, six, (visitor,)):
+        assert visitor.report().verdict() == "counted"
+        unwanted = traces([visitor], latest=visitor) | {"the earlier tally": tally_forms(six)}
+        expect_forgotten(process, unwanted, "a failed erasure")
+
+
 def check_slow_network():
     with with_fault("slow-network", "sendto", "delay_enter=500ms", 16) as (process, _, visitors):
         for visitor in visitors:
@@ -71,4 +78,5 @@ if not shutil.which("strace"):
 check_slow_disk()
 check_failing_disk("pwrite64", "error=ENOSPC", "unsaved")
 check_failing_disk("fdatasync", "error=EIO", "unsure")
+check_failing_erasure()
 check_slow_network()
