@@ -1,11 +1,7 @@
 # Notes
 
 ## Open questions
-- Should hiding reach into ended seasons? The ticket says that a hidden question has no row in `usage` or
-  `compare`, but rule 11 says that an ended season's tables never change, and the ticket doesn't lift it.
-  Dropping a row would also change the other rows' places, ranges and calls. So for now rule 11 wins:
-  `usage` for an ended season, and `compare` for two ended ones, keep every row. All other tables leave
-  hidden questions out.
+None.
 
 ## Rules that must always hold
 1. Nobody's own answers or address are stored. Only running tallies are, and no batch is saved until
@@ -18,7 +14,9 @@
 6. Answers keep their meaning: a version's questions can't change once it has a report in any season.
 7. Rangers aren't told that one trail or page is ahead of another when it's too close to call.
 8. A further report never increases a question's margin, before that's rounded or cut off at 0 and 100%.
-9. The server never takes phones' reports in a way that remembers their addresses.
+9. The server never takes phones' reports in a way that remembers their addresses. A second after a
+   datagram has been answered or dropped, neither its answers nor its sender's address is in the
+   process's memory, in any form, apart from the limits below.
 10. No phone is told to forget a report for its number of answers while its version can still be
     corrected.
 11. Once a season has ended, its tallies and tables never change, whatever is reported, published, hidden
@@ -38,8 +36,13 @@
   report, or comparing two backups, shows that report's randomized answers, with no sender. An ended
   season keeps such a tally for good, since `begin` only asks for 100 reports in the whole season. That's
   the limit of rule 1, and the owner accepts it.
-- The very latest sender's address can stay in the process's memory until the next datagram overwrites
-  it. That's the limit of rule 9, and the owner accepts it.
+- The very latest sender's address stays in the process's memory until the server reads the next datagram,
+  of any kind or length, and for up to 200 ms more. None is read while a batch is being saved. That's the
+  limit of rule 9, and the owner accepts it.
+- A ranger's command holds the tallies that it began with, until its reply has been sent or its connection
+  closes. If a report is counted meanwhile, the memory has the tallies from before it and after it.
+- Rule 9 is about the process. A datagram also passes through the operating system's buffers, which the
+  server can't wipe.
 - Forged reports aren't kept out. Anyone who can reach the UDP port can make up any number of them,
   and they count like any others.
 - Losing a report at a restart, even a clean one, is better than counting it twice. So any ticket from

@@ -72,11 +72,13 @@ rim     70.5%  50.0%   -20.5  -26.0  -15.0  down
   question's weights in the two seasons. **low** and **high** are rounded outwards.
 - The **call** is `up` if **low** is above zero, `down` if **high** is below it, and otherwise `too-close`.
   It's `unknown` if either season has no reports about the question.
+- `compare` leans as a share does, towards those who flip less. So if visitors choose their own flip, it can
+  call a change that didn't happen. **Have the guide set the flip.**
 
 Every batch of reports rewrites the whole store, so verdicts slow down as seasons add to it. With 120
 seasons, each with three versions of 100 questions at five flips, a verdict takes about 0.2 s and a table
 up to 0.4 s. A season that uses every version, question and flip there's room for adds 4 MB on disk and
-35 MB of memory. With 40 of those, a verdict or a table takes 1 to 3 s.
+35 MB of memory. With 40 of those, a verdict or a table takes 1 to 4 s.
 
 ## Hiding a closed trail
 After `hide trail:mill`, the mill has no row in `usage` or `compare`. The places, the too-close column and
@@ -96,7 +98,7 @@ isn't encrypted, so keep this port on a private network.
 | `login TOKEN` | Comes first. `RANGER_TOKENS` has `name:token` pairs, separated by commas |
 | `publish VERSION QUESTION...` | Sets a version's questions, in the order that phones answer them. Each is `trail:NAME` or `page:NAME`, and is the same question in every version that has it. They can be corrected until the version's first report |
 | `versions` | Lists each version and its questions |
-| `begin NAME` | Ends the open season and opens a new one. If the open one has no reports it's just renamed, and if it's already named NAME nothing changes. It's refused if the open one has 1 to 99 reports, or NAME has ended |
+| `begin NAME` | Ends the open season and opens a new one. If the open one has no reports it's just renamed, and if it's already named NAME nothing changes. It's refused if the open one has 1 to 99 reports, or NAME has ended. **Check the spelling,** since a season's first report fixes its name for good |
 | `seasons` | Lists them oldest first, as in `spring reports 3000 ended` and `summer reports 0 open` |
 | `tallies VERSION [SEASON]` | Lists its uncorrected tallies, as in `flip 25 reports 3 yeses 2 0 1`, for one season or all together |
 | `usage trails [SEASON]`, `usage pages [SEASON]` | Shows the first table above, for one season or all together |
@@ -145,11 +147,27 @@ refused, and a phone whose unused ticket expires is told `unsure`. Each time, th
 a flood of reports ended a ticket period early, so slow phones may be losing reports
 ```
 
+## What stays in memory
+A second after a datagram has been answered or dropped, neither its answers nor its sender's address is in
+the server's memory, whatever its verdict, and whether or not more traffic comes. A plain `stet build` does
+this, as does a release. These do stay:
+- **The very latest sender's address,** until the server reads the next datagram, and for up to 200 ms more.
+  It reads none while it's saving a batch.
+- **A tally of one report,** which is that visitor's randomized answers, until it has a second. An ended
+  season keeps one for good.
+- **The tallies that a ranger's command began with,** until its reply has been sent or its connection
+  closes. Taking them from the latest ones gives the answers that were counted meanwhile, as reading
+  `tallies` twice does.
+
+The server can't wipe the operating system's network buffers, or pages that have been swapped out, so turn
+swap off or encrypt it. To make Stet's runtime forget whom it last replied to, the server tries a reply that's
+too long to send, twice in each batch. A trace of its system calls shows those failing, and nothing is sent.
+
 ## What's proved
 These hold for every input, unless the code panics first. They take the store's word that a change is
 saved whole or not at all, and the libraries' word for what they do. They don't cover these:
-- **Nothing is proved about what's left in memory, or about the bytes in the store's files.** Senders'
-  addresses do stay in memory after their replies, with their randomized answers. See REVIEWS.md.
+- **Nothing is proved about what's left in memory, or about the bytes in the store's files.** Both are
+  only tested.
 - Reading a datagram or a command, passing it to the right code, and writing the reply as text are only
   tested. The proofs end at the verdict, the stored rows or a table's numbers.
 - A `publish`, `begin`, `hide` or `show` that the rules below allow can still fail to be saved. The ranger
@@ -252,9 +270,14 @@ saved whole or not at all, and the libraries' word for what they do. They don't 
 - That the store's files have only the latest tallies once a report is confirmed. If the disk is
   failing, the ones from just before the last batch stay until it recovers. Freed disk blocks aren't
   wiped, so encrypt the disk.
+- That the built server's memory has no answers, no earlier tally and no address but the latest. It's
+  searched after random runs of every kind of datagram, a full batch and a flood, and with a slow or failing
+  disk and a slow network. That depends on how Stet lays out memory, so run `stet test --scripts` with each
+  new version of Stet, and on each new kind of machine.
 - Reading and writing both protocols, which includes refusing a repeated question or a FLIP under 10
   with the right words, and that no UDP reply is longer than its request.
 - That the table's text reads back as its ranking, and that ties go by name.
 - That a refused `--phones` exits with status 2 and the reason, before the data folder is touched.
+- That the wrong words after a command don't close the connection.
 - That a wrong token is refused, and that a flood of reports doesn't grow the list of used tickets
   without limit.
