@@ -1,10 +1,8 @@
-// Collects reports over UDP, and saves them in batches. This code holds a sender's address only
-// until it has its reply, and the store is given nothing but the reports.
+// Collects reports over UDP, and saves them in batches. The store is given nothing but the reports.
 //
-// A function's variables are wiped only as it returns, and `collect` goes on until shutdown. So
-// those that hold a datagram or an address mustn't be inlined into it.
+// A value is wiped only once it's dropped. So this code drops a datagram as soon as it's handled,
+// and holds an address only while it waits for its reply or is the latest sender's.
 import error
-import hint
 import net
 import tasks
 import server/rules
@@ -105,15 +103,13 @@ fn Collector.reply(self, sender: net.Peer, text: Str) { _ = Udp.reply(@socket, s
 // beyond their caller's variables, so `zeros` covers them. This function's own are beyond that, so
 // call it only from `collect`, to keep them in one place.
 fn Collector.overwrite_receivers(self) {
-  hint.no_inline()
   latest = @latest_sender else return
-  var zeros = [u8(0); 2_048]
-  _ = Udp.reply(@socket, latest, unsendable)
-  keep_until_here(edit zeros)
-}
+  zeros = [u8(0); 2_048]
 
-// Stops the compiler from leaving out a variable that nothing reads.
-fn keep_until_here(edit _bytes: [u8]) { hint.no_inline() }
+  // With no sizes this is refused, but it keeps the compiler from leaving out `zeros`.
+  _ = Udp.reply_all(@socket, latest, zeros, sizes: [])
+  _ = Udp.reply(@socket, latest, unsendable)
+}
 
 fn Collector.tell(self, sender: net.Peer, ticket: Ticket, verdict: Verdict) {
   // A phone is only ever told what's on record for its ticket.
@@ -131,7 +127,6 @@ fn Collector.handle_next(edit self, begins_batch: Bool) -> Bool {
   // Whatever cuts tickets' lives short, the log gets one line about it, and otherwise none.
   claim Log.line.calls.size == if @tickets.has_cut_short(old @tickets) { 1 } else { 0 }
 
-  hint.no_inline()
   datagram = receive(@socket) else return false
   @latest_sender = datagram.sender
 
@@ -216,7 +211,6 @@ fn Collector.finish_batch(edit self) {
 
   claim if succeeds { Collector.tell.calls.size == waited.size }
 
-  hint.no_inline()
   if @batch.is_empty() { return }
   var batch = replace(edit @batch, Map())
   batch_tickets = batch.keys()
