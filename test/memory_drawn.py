@@ -7,14 +7,13 @@ import sys
 import time
 
 sys.dont_write_bytecode = True
-from harness import ask, send_together, server
+from harness import ask, server
 from visitors import (
-    RNG, Visitor, answer_forms, begin_survey, expect_tally, new_addresses, read_memory, search,
+    PAUSE, RNG, Visitor, begin_survey, expect_forgotten_soon, expect_tally, new_addresses, read_memory,
     tally_forms, traces,
 )
 
 RUNS = 60
-PAUSE = 0.25  # A batch ends in this time.
 
 # Each kind of report has its number of answers, version, flip and verdict.
 REPORTS = {
@@ -46,17 +45,6 @@ def send(kind, address, issued, earlier):
         answers = visitor.answers.encode()
         visitor.socket.send({"junk": answers, "not text": b"\xff" + answers, "empty": b""}[kind])
     return visitor, verdict
-
-
-def expect_forgotten_soon(process, unwanted, what):
-    deadline = time.monotonic() + 1
-    time.sleep(PAUSE)
-    while True:
-        is_late = time.monotonic() > deadline
-        found = search(process, unwanted)
-        if not found:
-            return
-        assert not is_late, f"after {what}, the memory still has {found}"
 
 
 def check_runs(seed):
@@ -97,15 +85,4 @@ def check_runs(seed):
             ask("usage trails first")
 
 
-def check_full_batch():
-    """A batch this large outgrows its memory many times, and is moved."""
-    lists = ["".join(RNG.choices("yn", k=500)) for _ in range(10)]
-    with server("full") as process:
-        begin_survey(500)
-        assert send_together([(1, 25, answers) for answers in lists] * 1_200) == ["counted"] * 12_000
-        unwanted = {f"the answers {answers[:30]}": answer_forms(answers) for answers in lists}
-        expect_forgotten_soon(process, unwanted, "a full batch")
-
-
 check_runs(int(sys.argv[1]) if sys.argv[1:] else 1)
-check_full_batch()

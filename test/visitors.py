@@ -10,6 +10,7 @@ from harness import ADDRESS, ask, phone
 
 RNG = random.Random()
 PAGE = mmap.PAGESIZE
+PAUSE = 0.25  # A batch ends in this time.
 RUN = 30  # So many answers in a row don't turn up by chance.
 
 
@@ -133,3 +134,15 @@ def expect_forgotten(process, unwanted, what):
     time.sleep(1)
     found = search(process, unwanted)
     assert not found, f"{what}: the memory still has {len(found)}, such as {found[0]}"
+
+
+def expect_forgotten_soon(process, unwanted, what):
+    """Like `expect_forgotten`, but waits no longer than it has to."""
+    deadline = time.monotonic() + 1
+    time.sleep(PAUSE)
+    while True:
+        is_late = time.monotonic() > deadline
+        found = search(process, unwanted)
+        if not found:
+            return
+        assert not is_late, f"after {what}, the memory still has {found}"
