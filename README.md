@@ -271,9 +271,10 @@ saved whole or not at all, and the libraries' word for what they do. They don't 
   failing, the ones from just before the last batch stay until it recovers. Freed disk blocks aren't
   wiped, so encrypt the disk.
 - That the built server's memory has no answers, no earlier tally and no address but the latest. It's
-  searched after random runs of every kind of datagram, a full batch and a flood, and with a slow or failing
-  disk and a slow network. That depends on how Stet lays out memory, so run `stet test --scripts` with each
-  new version of Stet, and on each new kind of machine.
+  searched after random runs of every kind of datagram, large batches and a flood, and with a slow or failing
+  disk and a slow network. That depends on how a build lays out memory, and `stet test --scripts` tries only a
+  development build. So with each new version of Stet or kind of machine, try your own, from an empty folder:
+  `for script in $PROJECT/test/memory*.py; do PROGRAM=$PROJECT/tmp/main PORT=7100 $script; done`.
 - Reading and writing both protocols, which includes refusing a repeated question or a FLIP under 10
   with the right words, and that no UDP reply is longer than its request.
 - That the table's text reads back as its ranking, and that ties go by name.

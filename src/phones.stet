@@ -65,11 +65,11 @@ pub fn collect(socket: net.Socket) {
       }
     })
 
-    collector.overwrite_receivers()  // Saving may take seconds.
+    collector.overwrite_addresses()  // Saving may take seconds.
 
     // A shutdown doesn't lose the reports that have arrived.
     tasks.uncanceled(save_timeout, () => collector.finish_batch())
-    collector.overwrite_receivers()
+    collector.overwrite_addresses()
   }
 }
 
@@ -96,19 +96,29 @@ fn receive(socket: net.Socket) -> Datagram? {
 // A phone that gets no reply asks again, so one that can't be sent needs no handling.
 fn Collector.reply(self, sender: net.Peer, text: Str) { _ = Udp.reply(@socket, sender, text) }
 
-// `Udp.reply` leaves copies of its receiver's address, which aren't wiped. This leaves only the
-// latest sender's, and sends nothing. test/memory_drawn.py checks that it works on each build.
+// The runtime makes copies of an address that it doesn't wipe. This overwrites them, so that only
+// the latest sender's are left, and sends nothing. It depends on how a build lays out memory, which
+// the scripts test/memory*.py check.
 //
-// Some of the copies are in a fixed place, which only another reply overwrites. The rest are just
-// beyond their caller's variables, so `zeros` covers them. This function's own are beyond that, so
-// call it only from `collect`, to keep them in one place.
-fn Collector.overwrite_receivers(self) {
+// `Udp.reply` leaves some in a fixed place, which only another reply overwrites. It leaves others
+// just beyond its caller's variables, so `zeros` covers those. This function's own are beyond that,
+// so call it only from `collect`, to keep them in one place.
+fn Collector.overwrite_addresses(self) {
+  zeros = [zero_thread_stack(u16.wrap(@batch.size)); 2_048]
   latest = @latest_sender else return
-  zeros = [u8(0); 2_048]
 
   // With no sizes this is refused, but it keeps the compiler from leaving out `zeros`.
   _ = Udp.reply_all(@socket, latest, zeros, sizes: [])
   _ = Udp.reply(@socket, latest, unsendable)
+}
+
+// The runtime saves registers on the thread's stack when it interrupts a task, and only a function
+// that never waits has its variables there. This returns 0. So that the compiler can't leave it
+// out, pass a number that isn't a constant, and use the result.
+fn zero_thread_stack(any_number: u16) -> u8 {
+  var room = [u8(0); 65_536]
+  room[any_number] = 1
+  room[any_number +% 1]
 }
 
 fn Collector.tell(self, sender: net.Peer, ticket: Ticket, verdict: Verdict) {
