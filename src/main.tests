@@ -1,66 +1,15 @@
 // These tests run the real main on a simulated network, disk and clock.
-import net
 import tasks
 import server/scenarios {
   checkpoint, kill, send_sigterm, udp_connect_to, wait, power_loss, set_disk_fault, start,
   write_bytes,
 }
+import ./scenes/helpers {
+  ask, converse, flood, get_ticket, renumbered, rows_of, send_crowd, send_report, submit, token,
+  transmit, usage_tables_of, with_server, with_survey,
+}
 
 with scenarios
-
-const token = "0123456789abcdef0123456789abcdef"
-
-fn with_server(scenario: fn()) {
-  scenarios.run(
-    main,
-    settings: [
-      "RANGER_TOKENS=ann:{token}",
-      "--phones",
-      "127.0.0.1:8091",
-      "--rangers",
-      "127.0.0.1:8090",
-    ],
-    scenario,
-  )
-}
-
-// Sends lines on a new connection, and returns the reply without its last newline.
-fn converse(lines: Str) -> Text {
-  connection = "ranger-{Random.below(1 << 60)}"
-  reply = write_bytes(connection, "{lines}\n", 10s).bytes().utf8_lossy()
-  scenarios.close(connection)
-  reply.trim_end()
-}
-
-// Signs in as a ranger, and returns the reply to a command.
-fn ask(command: Str) -> Text { converse("login {token}\n{command}").trim_prefix("ok 0\n") }
-
-// Sends a datagram from the named phone, and returns the reply, which is empty if there was none.
-fn transmit(phone: Str, datagram: [u8]) -> Text {
-  udp_connect_to(phone, 8091)
-  write_bytes(phone, datagram, 15s).bytes().utf8_lossy().trim_end()
-}
-
-fn get_ticket(phone: Str = "phone") -> Text {
-  transmit(phone, "hello".pad_end(48)).strip_prefix("ticket ") else panic("there was no ticket")
-}
-
-// Sends a report, such as "1 25 yn", and returns its verdict.
-fn send_report(ticket: Str, report: Str, phone: Str = "phone") -> Text {
-  transmit(phone, "report {ticket} {report}\n").trim_prefix("{ticket} ")
-}
-
-fn submit(report: Str, phone: Str = "phone") -> Text {
-  send_report(get_ticket(phone), report, phone)
-}
-
-// Starts the server with a version 1 that has two questions.
-fn with_survey(scenario: fn()) {
-  with_server(() => {
-    expect ask("publish 1 trail:rim page:bears") == "ok 0"
-    scenario()
-  })
-}
 
 // ## Starting
 
@@ -329,18 +278,6 @@ test "phones that report at once each get their own verdict, and copies count on
 
     expect ask("tallies 1") == "ok 1\nflip 25 reports 3 yeses 2 1"
   })
-}
-
-// Returns another ticket of the same run and period, as if it had been issued with that number.
-fn renumbered(ticket: Str, number: Int) -> Text { "{ticket[..24]}{u64(number).hex(16)}" }
-
-// Sends datagrams at 100 a millisecond, and doesn't wait for their replies.
-fn flood(datagrams: [Text]) {
-  :ok(socket) = Udp.connect("127.0.0.1", 8091) else panic("the server is listening")
-  for burst in datagrams.chunks(100) {
-    for datagram in burst { expect Udp.write(socket, datagram) is :sent }
-    _ = tasks.sleep(1ms)
-  }
 }
 
 test "a full batch is saved early, and the reports on both sides of its end each count once" {
@@ -623,18 +560,6 @@ test "rangers read corrected shares, their ranges, and which places are too clos
   })
 }
 
-// Sends `count` reports, of which `yeses` say yes to each question, and waits until they're saved.
-fn send_crowd(version: Int, flip: Int, count: Size, yeses: [Int]) {
-  issued = get_ticket()
-  first = Random.below(1 << 60)
-  flood(List.filled_by(count, i => {
-    answers = yeses.map(total => if i < total { "y" } else { "n" }).join("")
-    "report {renumbered(issued, first + i)} {version} {flip} {answers}"
-  }))
-
-  wait(1s)
-}
-
 // Returns the rows of `usage trails`, without their places or their padding.
 fn trail_rows() -> List<Text> {
   ask("usage trails").lines()[2..].map(line => line.words().list()[1..].join(" "))
@@ -752,11 +677,6 @@ test "a season that can't be saved isn't confirmed" {
     expect ask("begin autumn") == "error it may not have been saved, so begin it again"
     expect ask("seasons") == "ok 2\nspring reports 3000 ended\nsummer reports 100 open"
   })
-}
-
-// Returns the rows of a table, without its headings or their padding.
-fn rows_of(command: Str) -> List<Text> {
-  ask(command).lines()[2..].map(line => line.words().list().join(" "))
 }
 
 fn expect_spring_usage() {
@@ -1012,8 +932,6 @@ type SeasonSteps = List<SeasonStep> where it.size <= 10
 // `tables` is what rangers read of it just after it ended.
 data PlainSeason { name: Text, visits: List<Visit> = [], tables: Text? = none }
 
-fn tables_of(season: Str) -> Text { ask("usage trails {season}\nusage pages {season}") }
-
 fn send_plainly(edit seasons: List<PlainSeason>, visit: Visit, count: Size) {
   yeses = visit.answers().map(is_yes => if is_yes { Int(count) } else { 0 })
   send_crowd(1, visit.flip(), count, yeses)
@@ -1032,7 +950,7 @@ fn begin_plainly(edit seasons: List<PlainSeason>, name: Str) {
   if reports == 0 {
     seasons[open].name = name
   } else {
-    seasons[open].tables = tables_of(seasons[open].name)
+    seasons[open].tables = usage_tables_of(seasons[open].name)
     seasons.push(PlainSeason { name })
   }
 }
@@ -1069,7 +987,7 @@ test "each season has its own reports, and an ended one's tables stay as they we
       status = if season.tables is none { "open" } else { "ended" }
       listed.add("\n{season.name} reports {season.visits.size} {status}")
       expect ask("tallies 1 {season.name}") == tallies_of(season.visits)
-      if season.tables is some(tables) { expect tables_of(season.name) == tables }
+      if season.tables is some(tables) { expect usage_tables_of(season.name) == tables }
     }
 
     expect ask("seasons") == listed
@@ -1264,7 +1182,7 @@ test "a question stays hidden whatever is published, and can be shown once no ve
 
 test "hiding and showing never change a table that's only of ended seasons" {
   with_cave(() => {
-    first = tables_of("first")
+    first = usage_tables_of("first")
     expect ask("hide trail:cave\nbegin autumn") == "ok 0\nok 0"
     expect rows_of("usage trails summer")
       == ["1 rim 40.0% 35.8% 44.2% 2000 none", "2 cave 20.0% 15.8% 24.2% 2000 none"]
@@ -1274,7 +1192,7 @@ test "hiding and showing never change a table that's only of ended seasons" {
     before = ask(reading)
     for command in ["hide trail:mill", "hide page:bears", "hide trail:rim", "show trail:cave"] {
       expect ask(command) == "ok 0"
-      expect tables_of("first") == first and ask(reading) == before
+      expect usage_tables_of("first") == first and ask(reading) == before
     }
   })
 }
