@@ -5,8 +5,8 @@ import server/scenarios {
   write_bytes,
 }
 import ./scenes/helpers {
-  ask, converse, flood, get_ticket, renumbered, rows_of, send_crowd, send_report, submit, token,
-  transmit, usage_tables_of, with_server, with_survey,
+  ask, converse, expect_refusal, flood, get_ticket, renumbered, rows_of, send_crowd, send_report,
+  submit, token, transmit, usage_tables_of, with_server, with_survey,
 }
 
 with scenarios
@@ -14,7 +14,7 @@ with scenarios
 // ## Starting
 
 // Checks that the server refuses this `--phones`, before it listens or touches its data folder.
-fn expect_refused(phones: Str) {
+fn expect_no_start(phones: Str) {
   scenarios.run(main, autostart: false, settings: ["RANGER_TOKENS=ann:{token}"], () => {
     server = scenarios.start_command("--phones '{phones}' --rangers 127.0.0.1:8090")
     expect server.wait_for_exit(10s) == 2
@@ -26,7 +26,7 @@ fn expect_refused(phones: Str) {
 }
 
 test "the server won't listen for phones on every address" {
-  expect_refused(each("0.0.0.0:8091", ":8091", "[::]:8091"))
+  expect_no_start(each("0.0.0.0:8091", ":8091", "[::]:8091"))
 }
 
 // The runtime takes the first six for every address, and other programs take the rest so.
@@ -45,7 +45,7 @@ test "every address is refused however it's written" {
     "0x0",
     "*",
   )
-  expect_refused("{host}:8091")
+  expect_no_start("{host}:8091")
 }
 
 test "phones can be given an exact address, and rangers every address" {
@@ -560,17 +560,13 @@ test "rangers read corrected shares, their ranges, and which places are too clos
   })
 }
 
-// Returns the rows of `usage trails`, without their places or their padding.
-fn trail_rows() -> List<Text> {
-  ask("usage trails").lines()[2..].map(line => line.words().list()[1..].join(" "))
-}
-
 // Starts the server with 3,000 reports at flip 10, which put the rim well ahead of the falls.
 fn with_clear_lead(scenario: fn()) {
   with_server(() => {
     expect ask("publish 1 trail:rim trail:falls") == "ok 0"
     send_crowd(1, 10, 3_000, [1_740, 1_020])
-    expect trail_rows() == ["rim 60.0% 56.6% 63.4% 3000 none", "falls 30.0% 26.6% 33.4% 3000 none"]
+    expect rows_of("usage trails")
+      == ["1 rim 60.0% 56.6% 63.4% 3000 none", "2 falls 30.0% 26.6% 33.4% 3000 none"]
     scenario()
   })
 }
@@ -578,7 +574,8 @@ fn with_clear_lead(scenario: fn()) {
 test "a few honest reports that say almost nothing don't widen the ranges" {
   with_clear_lead(() => {
     send_crowd(1, 49, 50, [25, 25])
-    expect trail_rows() == ["rim 60.0% 56.6% 63.4% 3050 none", "falls 30.0% 26.6% 33.4% 3050 none"]
+    expect rows_of("usage trails")
+      == ["1 rim 60.0% 56.6% 63.4% 3050 none", "2 falls 30.0% 26.6% 33.4% 3050 none"]
   })
 }
 
@@ -586,7 +583,8 @@ test "a few noisy reports that all agree don't reverse a ranking, before or afte
   with_clear_lead(() => {
     send_crowd(1, 49, 100, [0, 100])
     if each(false, true) { start([]) }
-    expect trail_rows() == ["rim 59.9% 56.5% 63.4% 3100 none", "falls 30.1% 26.6% 33.5% 3100 none"]
+    expect rows_of("usage trails")
+      == ["1 rim 59.9% 56.5% 63.4% 3100 none", "2 falls 30.1% 26.6% 33.5% 3100 none"]
     expect ask("tallies 1")
       == "ok 2\nflip 10 reports 3000 yeses 1740 1020\nflip 49 reports 100 yeses 0 100"
   })
@@ -596,10 +594,10 @@ test "a question is weighted over the versions that asked it" {
   with_clear_lead(() => {
     expect ask("publish 2 trail:cave trail:rim") == "ok 0"
     send_crowd(2, 25, 2_000, [700, 900])
-    expect trail_rows() == [
-      "rim 55.9% 52.7% 59.1% 5000 none",
-      "falls 30.0% 26.4% 33.6% 3000 3",
-      "cave 20.0% 13.0% 27.0% 2000 2",
+    expect rows_of("usage trails") == [
+      "1 rim 55.9% 52.7% 59.1% 5000 none",
+      "2 falls 30.0% 26.4% 33.6% 3000 3",
+      "3 cave 20.0% 13.0% 27.0% 2000 2",
     ]
   })
 }
@@ -608,7 +606,8 @@ test "noisy reports by themselves rule nothing out" {
   with_server(() => {
     expect ask("publish 1 trail:rim trail:falls") == "ok 0"
     send_crowd(1, 49, 100, [50, 49])
-    expect trail_rows() == ["rim 50.0% 0.0% 100.0% 100 2", "falls 0.0% 0.0% 100.0% 100 1"]
+    expect rows_of("usage trails")
+      == ["1 rim 50.0% 0.0% 100.0% 100 2", "2 falls 0.0% 0.0% 100.0% 100 1"]
   })
 }
 
@@ -764,11 +763,6 @@ test "seasons' tallies add up to the whole, and are the same once they've ended,
       == ["mill 10.0% 10.0% 0.0 -7.5 +7.5 too-close", "rim 60.0% 45.6% -14.4 -20.5 -8.3 down"]
     expect_spring_usage()
   })
-}
-
-// Checks that a command is refused with this reason, and that its connection stays open.
-fn expect_refusal(command: Str, reason: Str) {
-  expect ask("{command}\ntallies 1 summer") == "error {reason}\nok 0"
 }
 
 test "a season that can't be read is refused with the reason" {
@@ -1069,6 +1063,14 @@ test "a table with every question hidden has only its headings" {
     expect ask("usage pages")
       == "ok 1\nplace  page  used by  low  high  reports  too close to call with"
 
+    expect ask("begin next") == "ok 0"
+    expect ask("compare pages first next") == "ok 1\npage  before  after  change  low  high  call"
+  })
+}
+
+test "a slip in hiding or showing is refused, and leaves what's hidden as it was" {
+  with_closed_mill(() => {
+    expect ask("hide page:bears") == "ok 0"
     for command in [
       "hide trail:mil",
       "show trail:mil",
@@ -1083,8 +1085,6 @@ test "a table with every question hidden has only its headings" {
     }
 
     expect ask("hidden") == "ok 2\npage:bears\ntrail:mill"
-    expect ask("begin next") == "ok 0"
-    expect ask("compare pages first next") == "ok 1\npage  before  after  change  low  high  call"
   })
 }
 

@@ -43,6 +43,13 @@ pub fn converse(lines: Str) -> Text {
 // Signs in as a ranger, and returns the reply to a command.
 pub fn ask(command: Str) -> Text { converse("login {token}\n{command}").trim_prefix("ok 0\n") }
 
+// Checks that a command is refused with this reason, that its connection stays open, and that the
+// seasons are as they were.
+pub fn expect_refusal(command: Str, reason: Str) {
+  seasons = ask("seasons")
+  expect ask("{command}\nseasons") == "error {reason}\n{seasons}"
+}
+
 // Returns the rows of a table, without its headings or their padding.
 pub fn rows_of(command: Str) -> List<Text> {
   ask(command).lines()[2..].map(line => line.words().list().join(" "))
