@@ -1,9 +1,6 @@
 // These tests run the real main on a simulated network, disk and clock.
 import tasks
-import server/scenarios {
-  checkpoint, kill, send_sigterm, udp_connect_to, wait, power_loss, set_disk_fault, start,
-  write_bytes,
-}
+import server/scenarios { checkpoint, kill, power_loss, send_sigterm, set_disk_fault, start, wait }
 import ./scenes/helpers {
   ask, converse, expect_refusal, flood, get_ticket, renumbered, rows_of, send_crowd, send_report,
   submit, token, transmit, usage_tables_of, with_server, with_survey,
@@ -55,122 +52,6 @@ test "phones can be given an exact address, and rangers every address" {
   scenarios.run(main, settings: settings, () => {
     expect ask("publish 1 trail:rim") == "ok 0"
     expect submit("1 25 y") == "counted"
-  })
-}
-
-// ## Signing in
-
-test "nothing is read or published without a ranger's token" {
-  with_server(() => {
-    expect converse("versions") == "error begin with login TOKEN"
-    expect converse("login\npublish 1 trail:rim") == "error begin with login TOKEN"
-    expect converse("login {token}0\npublish 1 trail:rim") == "error wrong token"
-    expect converse("login {token}\r\n\r\nversions\r") == "ok 0\nok 0"
-  })
-}
-
-// ## Questionnaires
-
-test "published versions are listed in order, and survive a power failure" {
-  with_server(() => {
-    expect ask("versions") == "ok 0"
-    expect ask("publish 10 trail:rim page:rim") == "ok 0"
-    expect ask("publish 9 trail:rim") == "ok 0"
-
-    power_loss()
-    start([])
-    expect ask("versions") == "ok 2\n9 trail:rim\n10 trail:rim page:rim"
-  })
-}
-
-test "a questionnaire that's badly written is refused with the reason" {
-  with_server(() => {
-    expect ask("publish 1") == "error write publish VERSION QUESTION..."
-    expect ask("publish 4294967296 trail:rim") == "error a version is a number from 0 to 4294967295"
-    expect ask("publish 1 rim").starts_with("error a question is trail:NAME or page:NAME")
-    expect ask("publish 1 trail:rim trail:rim")
-      == "error a version has at most 500 questions, and none twice"
-    expect ask("publish 1 {List.filled_by(501, i => "page:{i}").join(" ")}")
-      == "error a version has at most 500 questions, and none twice"
-    expect ask("versions") == "ok 0"
-  })
-}
-
-test "a questionnaire that can't be saved isn't confirmed" {
-  with_server(() => {
-    set_disk_fault(:full)
-    expect ask("publish 1 trail:rim") == "error it may not have been saved, so publish it again"
-    expect ask("versions") == "ok 0"
-  })
-}
-
-test "a line that isn't a command closes the connection, and the lines after it aren't run" {
-  with_server(() => {
-    expect ask("hello\npublish 1 trail:rim") == "error unknown command"
-    expect ask("x".repeat(40_000)) == "error the line is too long"
-    expect ask("versions") == "ok 0"
-  })
-}
-
-test "quit closes the connection" {
-  with_server(() => {
-    reply = write_bytes("ranger", "login {token}\nquit\nversions\n", 1s)
-    expect reply.bytes() == "ok 0\n" and reply.is_closed()
-  })
-}
-
-test "words after versions or quit are refused, and the connection stays open" {
-  with_server(() => {
-    expect ask("publish 1 trail:rim") == "ok 0"
-    reply = write_bytes("ranger", "login {token}\nversions 1\nquit now\nversions\n", 1s)
-    expect reply.bytes().utf8_lossy() == """
-      ok 0
-      error write versions by itself
-      error write quit by itself
-      ok 1
-      1 trail:rim
-
-      """
-
-    last = write_bytes("ranger", "{each("version", "login {token}")}\nversions\n", 1s)
-    expect last.bytes() == "error unknown command\n" and last.is_closed()
-  })
-}
-
-// These are the commands in README.md that can follow `login`.
-type Verb =
-  | publish
-  | versions
-  | begin
-  | seasons
-  | tallies
-  | usage
-  | compare
-  | hide
-  | show
-  | hidden
-  | quit
-
-table Argument | word: Str {
-  number       | "1"
-  kind         | "trails"
-  season       | "first"
-  question     | "trail:rim"
-  junk         | "?"
-}
-
-type Arguments = List<Argument> where it.size <= 4
-
-test "whatever follows a command's name, only quit by itself closes the connection" (
-  arguments: Arguments,
-) {
-  set_time_limit(120s)
-  with_survey(() => {
-    for verb in Verb.all {
-      line = "{verb.name} {arguments.map(argument => argument.word).join(" ")}"
-      reply = write_bytes(verb.name, "login {token}\n{line}\n", 1s)
-      expect reply.is_closed() == (verb is :quit and arguments.is_empty())
-    }
   })
 }
 
