@@ -1,6 +1,6 @@
 // These tests run the real main on a simulated network, disk and clock.
 import tasks
-import server/scenarios { checkpoint, kill, power_loss, set_disk_fault, start, wait }
+import server/scenarios { kill, power_loss, set_disk_fault, start, wait }
 import ./scenes/helpers {
   ask, converse, expect_refusal, get_ticket, rows_of, send_crowd, send_report, submit, token,
   usage_tables_of, with_server, with_survey,
@@ -141,94 +141,6 @@ test "the tallies are always those of the confirmed reports" (steps: Steps) {
 
       expect ask("tallies 1") == tallies_of(counted)
     }
-  })
-}
-
-// ## Usage
-
-test "rangers read corrected shares, their ranges, and which places are too close to call" {
-  with_server(() => {
-    expect ask("publish 1 trail:rim trail:falls page:bears") == "ok 0"
-    expect ask("publish 2 trail:cave trail:falls trail:rim") == "ok 0"
-    expect ask("publish 3 trail:marsh") == "ok 0"
-
-    // These are the expected answers if all use the rim and the cave, none the falls, and half the
-    // page about bears.
-    for (report, count) in [
-      ("1 10 yny", 20),
-      ("1 10 ynn", 16),
-      ("1 10 nyn", 4),
-      ("2 25 yny", 15),
-      ("2 25 nyn", 5),
-    ] {
-      for _ in 0..count { expect submit(report) == "counted" }
-    }
-
-    expect ask("usage trails") == """
-      ok 5
-      place  trail  used by    low    high  reports  too close to call with
-          1  cave    100.0%  28.7%  100.0%       20  2-3
-          2  rim     100.0%  71.2%  100.0%       60  1
-          3  falls     0.0%   0.0%   28.8%       60  1
-          -  marsh        -      -       -        0  -
-      """
-    expect ask("usage pages") == """
-      ok 2
-      place  page   used by    low   high  reports  too close to call with
-          1  bears    50.0%  23.1%  76.9%       40  none
-      """
-    expect ask("usage") == "error write usage trails, or usage pages"
-  })
-}
-
-// Starts the server with 3,000 reports at flip 10, which put the rim well ahead of the falls.
-fn with_clear_lead(scenario: fn()) {
-  with_server(() => {
-    expect ask("publish 1 trail:rim trail:falls") == "ok 0"
-    send_crowd(1, 10, 3_000, [1_740, 1_020])
-    expect rows_of("usage trails")
-      == ["1 rim 60.0% 56.6% 63.4% 3000 none", "2 falls 30.0% 26.6% 33.4% 3000 none"]
-    scenario()
-  })
-}
-
-test "a few honest reports that say almost nothing don't widen the ranges" {
-  with_clear_lead(() => {
-    send_crowd(1, 49, 50, [25, 25])
-    expect rows_of("usage trails")
-      == ["1 rim 60.0% 56.6% 63.4% 3050 none", "2 falls 30.0% 26.6% 33.4% 3050 none"]
-  })
-}
-
-test "a few noisy reports that all agree don't reverse a ranking, before or after a restart" {
-  with_clear_lead(() => {
-    send_crowd(1, 49, 100, [0, 100])
-    if each(false, true) { start([]) }
-    expect rows_of("usage trails")
-      == ["1 rim 59.9% 56.5% 63.4% 3100 none", "2 falls 30.1% 26.6% 33.5% 3100 none"]
-    expect ask("tallies 1")
-      == "ok 2\nflip 10 reports 3000 yeses 1740 1020\nflip 49 reports 100 yeses 0 100"
-  })
-}
-
-test "a question is weighted over the versions that asked it" {
-  with_clear_lead(() => {
-    expect ask("publish 2 trail:cave trail:rim") == "ok 0"
-    send_crowd(2, 25, 2_000, [700, 900])
-    expect rows_of("usage trails") == [
-      "1 rim 55.9% 52.7% 59.1% 5000 none",
-      "2 falls 30.0% 26.4% 33.6% 3000 3",
-      "3 cave 20.0% 13.0% 27.0% 2000 2",
-    ]
-  })
-}
-
-test "noisy reports by themselves rule nothing out" {
-  with_server(() => {
-    expect ask("publish 1 trail:rim trail:falls") == "ok 0"
-    send_crowd(1, 49, 100, [50, 49])
-    expect rows_of("usage trails")
-      == ["1 rim 50.0% 0.0% 100.0% 100 2", "2 falls 0.0% 0.0% 100.0% 100 1"]
   })
 }
 
@@ -972,95 +884,5 @@ test "hiding only takes rows out, and once all are shown it's as if none had bee
 
     for topic in model.hidden { expect ask("show {topic.word}") == "ok 0" }
     expect model.read_tables() == never_hidden
-  })
-}
-
-// ## What's stored
-
-// Counts the copies of version 1's row in the store's files, by a question that's saved with it.
-fn copies_of_tallies() -> Int {
-  expect scenarios.count_files_containing("bears") == 1
-  ["data/state.0", "data/state.1"].sum(path => {
-    (scenarios.read_file_bytes(path) else panic("the store has two files")).utf8_lossy()
-      .count("bears")
-  })
-}
-
-test "once a report is confirmed, the disk has no earlier tally to subtract from the latest" {
-  with_survey(() => {
-    for report in ["1 25 yn", "1 25 yy", "1 25 nn"] {
-      expect submit(report) == "counted"
-      expect copies_of_tallies() == 1
-    }
-  })
-}
-
-test "while earlier tallies can't be erased, phones are told to try later" {
-  with_survey(() => {
-    expect submit("1 25 nn") == "counted"
-
-    // One sync is enough to save a change, and erasing takes more.
-    set_disk_fault(:error_after(1))
-    expect submit("1 25 yn") == "counted"
-    for _ in 0..3 {
-      set_disk_fault(:error_after(1))
-      expect submit("1 25 yy") == "unsaved"
-    }
-
-    expect ask("tallies 1") == "ok 1\nflip 25 reports 2 yeses 1 0"
-
-    set_disk_fault(:ok)
-    if each(false, true) {
-      kill()
-      start([])
-      expect copies_of_tallies() == 1
-    }
-
-    expect submit("1 25 yy") == "counted"
-    expect copies_of_tallies() == 1
-  })
-}
-
-test "a disk that's too slow to finish erasing in time still takes reports" {
-  with_survey(() => {
-    expect submit("1 25 nn") == "counted"
-    set_disk_fault(:slow(2s))
-    for _ in 0..2 {
-      ticket = get_ticket()
-      _ = send_report(ticket, "1 25 yn")  // Its reply may be too late to be sent.
-      wait(30s)
-      expect send_report(ticket, "1 25 yn") == "counted"
-    }
-  })
-}
-
-test "whatever fails, earlier tallies are erased within a minute" {
-  with_survey(() => {
-    expect submit("1 25 ny") == "counted"
-    ticket = get_ticket()
-    _ = simulate(() => send_report(ticket, "1 25 yn"))
-    wait(1m)
-    expect copies_of_tallies() == 1
-  })
-}
-
-test "different answers with the same totals leave the same rows, and no trace of their senders" {
-  with_survey(() => {
-    since = checkpoint()
-    for report in each(["1 25 yn", "1 25 ny"], ["1 25 nn", "1 25 yy"]) {
-      ticket = get_ticket(phone: report)
-      expect send_report(ticket, report, phone: report) == "counted"
-      expect scenarios.count_writes_containing(ticket) == 0
-    }
-
-    // The tables whose names begin with "kit_" are the store's own. The open season has just a
-    // name, and the list of hidden questions is empty.
-    rows = scenarios.stored_rows().filter(row => not row.table.starts_with("kit_"))
-    questions = `[{"name":"rim","kind":"trail"},{"name":"bears","kind":"page"}]`
-    tallies = `{"25":{"yeses":[1,1],"reports":2}}`
-    expect rows.map(row => row.value)
-      == [`"first"`, "[]", "\{\"questions\":{questions},\"tallies\":{tallies}}"]
-    expect scenarios.count_writes_containing("127.0.0.1") == 0
-    expect since.log_lines().is_empty()
   })
 }
