@@ -25,9 +25,10 @@ test "a line that isn't a command closes the connection, and the lines after it 
   })
 }
 
-test "quit closes the connection" {
+test "quit closes the connection with no reply, whatever spaces are around it" {
   with_server(() => {
-    reply = write_bytes("ranger", "login {token}\nquit\nversions\n", 1s)
+    line = each("quit", "  quit \r", "\tquit\t")
+    reply = write_bytes("ranger", "login {token}\n{line}\nversions\n", 1s)
     expect reply.bytes() == "ok 0\n" and reply.is_closed()
   })
 }

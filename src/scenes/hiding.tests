@@ -197,6 +197,21 @@ test "a question stays hidden whatever is published, and can be shown once no ve
   })
 }
 
+test "a hidden trail is back in its season's table once that ends, and stays out of the whole" {
+  with_server(() => {
+    expect ask("publish 1 trail:rim trail:mill") == "ok 0"
+    send_crowd(1, 10, 3_000, [1_740, 1_140])
+    expect ask("hide trail:mill") == "ok 0"
+    expect rows_of("usage trails first") == ["1 rim 60.0% 56.9% 63.1% 3000 none"]
+
+    expect ask("begin summer") == "ok 0"
+    expect rows_of("usage trails first")
+      == ["1 rim 60.0% 56.6% 63.4% 3000 none", "2 mill 35.0% 31.6% 38.4% 3000 none"]
+    expect rows_of("usage trails") == ["1 rim 60.0% 56.9% 63.1% 3000 none"]
+    expect ask("hidden") == "ok 1\ntrail:mill"
+  })
+}
+
 test "hiding and showing never change a table that's only of ended seasons" {
   with_cave(() => {
     first = usage_tables_of("first")

@@ -1,6 +1,6 @@
 // Publishing the questions of a version of the guide.
 import server/scenarios { power_loss, set_disk_fault, start }
-import ./helpers { ask, with_server }
+import ./helpers { ask, submit, with_server }
 
 with scenarios
 
@@ -13,6 +13,18 @@ test "published versions are listed in order, and survive a power failure" {
     power_loss()
     start([])
     expect ask("versions") == "ok 2\n9 trail:rim\n10 trail:rim page:rim"
+  })
+}
+
+test "the least and the greatest version can be used, and leading zeros make no difference" {
+  with_server(() => {
+    for words in ["4294967295 page:0", "0 trail:rim", "007 trail:rim"] {
+      expect ask("publish {words}") == "ok 0"
+    }
+
+    expect ask("versions") == "ok 3\n0 trail:rim\n7 trail:rim\n4294967295 page:0"
+    for report in ["4294967295 49 y", "0 10 n", "07 025 y"] { expect submit(report) == "counted" }
+    expect ask("tallies 7") == "ok 1\nflip 25 reports 1 yeses 1"
   })
 }
 

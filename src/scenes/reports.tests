@@ -35,6 +35,16 @@ test "a report that can't be used is refused with the reason, and junk gets no r
   })
 }
 
+test "a report of over 1,200 bytes gets no reply, and doesn't use up its ticket" {
+  with_server(() => {
+    expect ask("publish 1 trail:rim") == "ok 0"
+    ticket = get_ticket()
+    report = "report {ticket} 1 25 y"
+    expect transmit("phone", report.pad_end(1_201)) == ""
+    expect transmit("phone", report.pad_end(1_200)) == "{ticket} counted"
+  })
+}
+
 test "a repeat isn't counted, whether it comes at once, after a restart or much later" {
   with_survey(() => {
     first = get_ticket()
@@ -70,6 +80,18 @@ test "a refusal is final for its ticket, so the report can safely be sent with a
 
     expect submit("2 25 y") == "counted"
     expect ask("tallies 2") == "ok 1\nflip 25 reports 1 yeses 1"
+  })
+}
+
+test "a ticket keeps its first verdict, whatever report it's sent with next" {
+  with_server(() => {
+    expect ask("publish 1 trail:rim") == "ok 0"
+    refused = get_ticket()
+    for report in ["1 9 y", "1 25 y"] { expect send_report(refused, report) == "reliable" }
+
+    counted = get_ticket()
+    for report in ["1 25 y", "1 0 n", "1 30 n"] { expect send_report(counted, report) == "counted" }
+    expect ask("tallies 1") == "ok 1\nflip 25 reports 1 yeses 1"
   })
 }
 

@@ -64,6 +64,20 @@ test "a season can't end until it has 100 reports, and seasons are listed oldest
   })
 }
 
+test "a season's name can be corrected until its first report" {
+  with_server(() => {
+    expect ask("publish 1 trail:rim") == "ok 0"
+    send_crowd(1, 25, 100, [50])
+    expect ask("begin sumer") == "ok 0"
+    expect_refusal("begin first", "that season has ended")
+    expect ask("begin summer\nbegin sumer") == "ok 0\nok 0"
+
+    expect submit("1 25 y") == "counted"
+    expect_refusal("begin summer", "the open season needs 100 reports before it can end")
+    expect ask("seasons") == "ok 2\nfirst reports 100 ended\nsumer reports 1 open"
+  })
+}
+
 test "a season that can't be saved isn't confirmed" {
   with_spring(() => {
     send_crowd(1, 25, 100, [0, 0, 0, 0])
@@ -175,6 +189,18 @@ test "a season that can't be read is refused with the reason" {
   })
 }
 
+test "a version is checked before its season, and has no tallies in one that ended before it" {
+  with_server(() => {
+    expect ask("publish 1 trail:rim") == "ok 0"
+    send_crowd(1, 25, 100, [50])
+    expect ask("begin next\npublish 2 page:bears") == "ok 0\nok 0"
+    expect ask("tallies 2 first") == "ok 0"
+    expect_refusal("tallies 3 winter", "there's no such version")
+    expect_refusal("tallies x winter y", "a version is a number from 0 to 4294967295")
+    expect_refusal("compare trails winter winter", "there's no such season")
+  })
+}
+
 test "rangers read what changed between two seasons, in either order" {
   with_summer(() => {
     expect ask("compare trails spring summer") == """
@@ -212,6 +238,19 @@ test "a change is taken from the shares before they're cut off" {
     expect ask("begin next") == "ok 0"
     send_crowd(1, 25, 100, [30])
     expect rows_of("compare trails first next") == ["rim 0.0% 10.0% +20.0 -18.5 +58.5 too-close"]
+  })
+}
+
+// Half use the cave in both seasons, but in the summer those who do flip more. README.md warns of
+// this.
+test "a comparison leans towards the visitors who flip less" {
+  with_server(() => {
+    expect ask("publish 1 trail:cave") == "ok 0"
+    send_crowd(1, 10, 3_000, [1_500])
+    expect ask("begin summer") == "ok 0"
+    send_crowd(1, 10, 1_500, [150])
+    send_crowd(1, 40, 1_500, [900])
+    expect rows_of("compare trails first summer") == ["cave 50.0% 5.9% -44.1 -49.4 -38.8 down"]
   })
 }
 

@@ -71,6 +71,22 @@ test "whatever fails, earlier tallies are erased within a minute" {
   })
 }
 
+test "a ranger's change that can't be saved is named in the log" {
+  with_survey(() => {
+    expect ask("hide page:bears") == "ok 0"
+    set_disk_fault(:full)
+    (command, logged) = each(
+      ("publish 2 trail:rim", "can't publish version 2: "),
+      ("begin summer", "can't begin season summer: "),
+      ("hide trail:rim", "can't hide trail:rim: "),
+      ("show page:bears", "can't show page:bears: "),
+    )
+    since = checkpoint()
+    expect ask(command).starts_with("error it may not have been saved")
+    expect since.log_lines().count(line => line.starts_with(logged)) == 1
+  })
+}
+
 test "different answers with the same totals leave the same rows, and no trace of their senders" {
   with_survey(() => {
     since = checkpoint()
