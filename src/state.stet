@@ -1,4 +1,6 @@
 // All that's stored, and the rules that every change to it has to follow.
+part state/publishing, state/counting
+
 import server/saved_state
 import server/store
 import ./question { Name, Question }
@@ -7,7 +9,6 @@ import ./season { Season, max_seasons, min_reports }
 import ./tally { Flip, Tallies, count_at }
 
 const max_versions = 200
-const max_different_questions = 2_000
 const max_hidden = 2_000
 
 // `versions` has the tallies of all seasons together, and `ended` has each ended season's part of
@@ -65,190 +66,17 @@ pub State is saved_state.Stored {
   }
 }
 
-pub table PublishRefusal | message: Str {
-  has_reports            | "that version has reports, so its questions can't change"
-  too_many_versions      | "there's no room for another version"
-  too_many_questions     | "there's no room for so many different questions"
-}
-
-// Adds a version, or corrects one that has no reports yet. Repeating it does no harm.
-pub fn State.publish(edit self, version: Version, take questions: Questions) fails PublishRefusal {
-  claim succeeds == (old self).may_publish(version, old questions)
-  claim if succeeds { @versions.row(version)?.questions == old questions }
-  claim if fails { identical(self, old self) }
-  claim @versions.differs_only_at(old @versions, version)
-  claim identical(@hidden, old @hidden)
-  claim @keeps_ended_seasons_of(old self)
-  claim if (old @versions).row(version) is some(was) and was.has_reports() {
-    identical(self, old self)
+// Whether all that an ended season's tallies and tables are made from is as it was. Every change
+// claims this, and `ended_season_reads_the_same` shows that it's enough.
+spec fn State.keeps_ended_seasons_of(self, before: State) -> Bool {
+  every name: Name {
+    before.ended.row(name) is none or identical(@ended.row(name), before.ended.row(name))
   }
-
-  if @versions.get(version) is some(published) {
-    if published.questions == questions { return }
-    if published.has_reports() { fail :has_reports }
-  } else if @versions.size() >= max_versions {
-    fail :too_many_versions
-  }
-
-  if @questions_with(version, questions).size > max_different_questions { fail :too_many_questions }
-  @versions.put(version, Questionnaire(questions))
-}
-
-// The limits are written out as README.md gives them, so that a slip in a constant is noticed.
-spec fn State.may_publish(self, version: Version, questions: Questions) -> Bool {
-  questions_fit = @questions_with(version, questions).size <= 2_000
-  match @versions.row(version) {
-    some(was) => was.questions == questions or (was.tallies.is_empty() and questions_fit)
-    none => @versions.size() < 200 and questions_fit
-  }
-}
-
-// Returns the questions that any version would ask, if `version` asked `questions`.
-fn State.questions_with(self, version: Version, questions: Questions) -> Set<Question> {
-  claim every asked: Question {
-    result.has(asked)
-      == (questions.has(asked)
-        or any other: Version { other != version and @is_asked_by(other, asked) })
-  }
-
-  var different = Set<Question>.of(questions)
-  for row in @versions.all() {
-    invariant every asked: Question {
-      different.has(asked)
-        == (questions.has(asked) or any other: Version {
-          other != version and not _rest.rows_left().has(other) and @is_asked_by(other, asked)
-        })
+    and every version: Version {
+      if before.versions.row(version) is some(was) and was.has_reports() {
+        @versions.row(version)?.questions == was.questions
+      }
     }
-
-    if row.key() != version { different.extend(row.value().questions) }
-  }
-
-  different
-}
-
-spec fn State.is_asked_by(self, version: Version, asked: Question) -> Bool {
-  @versions.row(version) is some(published) and published.questions.has(asked)
-}
-
-// One phone's randomized answers, which exist only until they've been added to a tally.
-pub data Report { version: Version, flip: Flip, answers: List<Bool> }
-
-// `mismatched` means that the version has a different number of questions, and has reports. Until
-// it has any it can still be corrected, so such a report is `unpublished`.
-pub type Outcome = counted | unpublished | mismatched
-
-pub spec fn State.outcome_for(self, report: Report) -> Outcome {
-  published = @versions.row(report.version) else return :unpublished
-  if published.questions.size == report.answers.size { return :counted }
-  if published.tallies.is_empty() { :unpublished } else { :mismatched }
-}
-
-// Each of a batch's outcomes is what it would have been before the batch, except that a report may
-// be mismatched because the batch itself has its version's first report.
-pub spec fn State.has_outcomes(
-  self,
-  before: State,
-  reports: [Report],
-  outcomes: [Outcome],
-) -> Bool {
-  outcomes.size == reports.size and every i, report in reports {
-    outcomes[i] == before.outcome_for(report)
-      or (outcomes[i] is :mismatched and @outcome_for(report) is :mismatched)
-  }
-}
-
-fn State.count(edit self, report: Report) -> Outcome {
-  claim result == (old self).outcome_for(report)
-  claim if result is :counted {
-    (old @versions).row(report.version) is some(was)
-      and @versions.row(report.version) is some(now)
-      and now.is_one_report_after(was, report.flip, report.answers)
-      and @versions.differs_only_at(old @versions, report.version)
-  } else {
-    identical(self, old self)
-  }
-
-  (question_count, has_reports) = @versions.read(
-    report.version,
-    row => (row.questions.size, row.has_reports()),
-  ) else return :unpublished
-  if report.answers.size != question_count {
-    return if has_reports { :mismatched } else { :unpublished }
-  }
-
-  _ = @versions.update(report.version, row => row.count(report.flip, report.answers))
-  :counted
-}
-
-// Counts each report in turn, and returns their outcomes in the same order.
-pub fn State.count_all(edit self, reports: [Report]) -> List<Outcome> {
-  claim @has_outcomes(old self, reports, result)
-  claim @is_exactly_after(old self, reports)
-  claim @keeps_answers_of(old self)
-  claim identical(@hidden, old @hidden)
-
-  // No season ends or grows but the open one, which has whatever the ended ones don't.
-  claim identical(@ended, old @ended) and @open_name == old @open_name
-  claim @keeps_ended_seasons_of(old self)
-
-  // A phone forgets a mismatched report, so that's only said once no correction could make it fit.
-  claim every i, report in reports { result[i] is not :mismatched or @can_never_fit(report) }
-
-  var outcomes = List<Outcome>()
-  for done, report in reports {
-    invariant @has_outcomes(old self, reports[..done], outcomes)
-    invariant @is_exactly_after(old self, reports[..done])
-    invariant @keeps_answers_of(old self)
-
-    outcomes.push(@count(report))
-  }
-
-  outcomes
-}
-
-spec fn State.can_never_fit(self, report: Report) -> Bool {
-  every questions: Questions {
-    questions.size != report.answers.size or not @may_publish(report.version, questions)
-  }
-}
-
-spec fn State.keeps_answers_of(self, before: State) -> Bool {
-  @versions.has_same_origin(before.versions) and every version: Version {
-    match before.versions.row(version) {
-      some(was) => @versions.row(version) is some(now) and now.keeps_answers_of(was)
-      none => @versions.row(version) is none
-    }
-  }
-}
-
-// Whether each tally has grown by just those of `reports` that belong in it.
-pub spec fn State.is_exactly_after(self, before: State, reports: [Report]) -> Bool {
-  every version: Version {
-    every flip: Flip {
-      @reports_in(version, flip)
-          == before.reports_in(version, flip)
-            + reports.count(report => before.belongs(report, version, flip))
-        and every position: Size {
-          @yeses_in(version, flip, position)
-            == before.yeses_in(version, flip, position) + reports.count(
-              report => before.belongs(report, version, flip)
-                and report.answers.get(position) == true
-            )
-        }
-    }
-  }
-}
-
-spec fn State.belongs(self, report: Report, version: Version, flip: Flip) -> Bool {
-  report.version == version and report.flip == flip and @outcome_for(report) is :counted
-}
-
-spec fn State.reports_in(self, version: Version, flip: Flip) -> Int {
-  @versions.row(version)?.tallies.get(flip)?.reports else 0
-}
-
-spec fn State.yeses_in(self, version: Version, flip: Flip, position: Size) -> Int {
-  @versions.row(version)?.tallies.get(flip)?.yeses.get(position) else 0
 }
 
 pub table BeginRefusal | message: Str {
@@ -472,18 +300,6 @@ fn State.is_published(self, asked: Question) -> Bool {
 // seasons together. An ended season's tables never change, so nothing is hidden from them.
 pub fn State.hidden_from(self, season: Name?) -> Set<Question> {
   if season is some(name) and @ended.has(name) { Set() } else { @hidden }
-}
-
-// Whether all that an ended season's tallies and tables are made from is as it was.
-spec fn State.keeps_ended_seasons_of(self, before: State) -> Bool {
-  every name: Name {
-    before.ended.row(name) is none or identical(@ended.row(name), before.ended.row(name))
-  }
-    and every version: Version {
-      if before.versions.row(version) is some(was) and was.has_reports() {
-        @versions.row(version)?.questions == was.questions
-      }
-    }
 }
 
 // Rangers read the same of an ended season after any change. Nothing calls this, and it's here to

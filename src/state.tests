@@ -2,74 +2,6 @@ fn numbered_trails(first: Int, count: Size) -> Questions {
   Questions(List.filled_by(count, i => Question { kind: :trail, name: "t{first + i}" }))
 }
 
-test "a full store refuses a new version, and still lets one be corrected" {
-  var state = State {}
-  for version in 0..200 { state.publish(Version(version), numbered_trails(0, 1)) }
-
-  expect state.publish(200, numbered_trails(0, 1)) fails :too_many_versions
-  state.publish(199, numbered_trails(0, 2))
-  expect state.versions.get(199)?.questions == numbered_trails(0, 2)
-}
-
-test "a question takes room once, however many versions ask it" {
-  var state = State {}
-  for version in 0..4 {
-    state.publish(Version(version), numbered_trails(500 * version, 500))
-  }
-
-  expect state.publish(4, numbered_trails(1_999, 2)) fails :too_many_questions
-  state.publish(3, numbered_trails(1_501, 500))
-  state.publish(4, numbered_trails(250, 500))
-}
-
-fn State.counts(self, version: Version, flip: Flip) -> Text {
-  counts = @versions.get(version)?.tallies.get(flip) else return "none"
-  "{counts.yeses} of {counts.reports}"
-}
-
-test "reports are grouped by version and by flip probability" {
-  var state = State {}
-  state.publish(1, numbered_trails(0, 2))
-  state.publish(2, numbered_trails(0, 2))
-  expect state.count(Report { version: 1, flip: 25, answers: [true, false] }) == :counted
-  expect state.count(Report { version: 1, flip: 25, answers: [true, true] }) == :counted
-  expect state.count(Report { version: 1, flip: 10, answers: [false, false] }) == :counted
-  expect state.count(Report { version: 2, flip: 25, answers: [false, true] }) == :counted
-  expect state.count(Report { version: 2, flip: 10, answers: [true] }) == :mismatched
-  expect state.count(Report { version: 3, flip: 25, answers: [true] }) == :unpublished
-
-  expect state.counts(1, 25) == "[2, 1] of 2"
-  expect state.counts(1, 10) == "[0, 0] of 1"
-  expect state.counts(2, 25) == "[0, 1] of 1"
-  expect state.counts(2, 10) == "none"
-}
-
-test "a batch's outcomes are in its order, and a refused report doesn't affect the others" {
-  var state = State {}
-  state.publish(1, numbered_trails(0, 2))
-  outcomes = state.count_all([
-    Report { version: 1, flip: 25, answers: [true] },
-    Report { version: 1, flip: 25, answers: [true, false] },
-    Report { version: 2, flip: 25, answers: [true, true] },
-    Report { version: 1, flip: 25, answers: [true, false] },
-    Report { version: 1, flip: 25, answers: [true] },
-  ])
-
-  expect outcomes == [:unpublished, :counted, :unpublished, :counted, :mismatched]
-  expect state.counts(1, 25) == "[2, 0] of 2"
-}
-
-test "a version's questions are fixed by its first report" {
-  var state = State {}
-  state.publish(1, numbered_trails(0, 1))
-  state.publish(1, numbered_trails(5, 1))
-  expect state.count(Report { version: 1, flip: 25, answers: [true] }) == :counted
-
-  expect state.publish(1, numbered_trails(0, 1)) fails :has_reports
-  state.publish(1, numbered_trails(5, 1))
-  expect state.counts(1, 25) == "[1] of 1"
-}
-
 fn breaks_rule(before: State, after: State) -> Bool {
   var tx = saved_state.fake_tx("", Moment.epoch())
   saved_state.run_rules(before, after, edit tx)
