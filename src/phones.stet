@@ -1,13 +1,15 @@
 // Collects reports over UDP, and saves them in batches. The store is given nothing but the reports.
 //
 // A value is wiped only once it's dropped. So this code drops a datagram as soon as it's handled,
-// and holds an address only while it waits for its reply or is the latest sender's.
+// and holds an address only while it waits for its reply or is the latest sender's. The runtime
+// makes copies of its own, which the scrubber overwrites.
 import error
 import net
 import tasks
 import server/rules
 import server/saved_state
 import ./datagrams
+import ./scrubber { Scrubber }
 import ./state { Outcome, Report, State, database, erase_history }
 import ./tickets { Ticket, Tickets, Verdict }
 
@@ -17,9 +19,8 @@ const max_batch_size = 10_000
 
 const save_timeout = 10s
 
-// No UDP datagram can be this long, since its length has to fit in 16 bits.
-const impossible_size = 65_536
-const unsendable = [u8(0); impossible_size]
+// UDP gives a datagram's length in 16 bits, so none is longer than this.
+const max_udp_size = 65_535
 
 data Datagram { sender: net.Peer, bytes: List<u8> }
 data Waiting { sender: net.Peer, report: Report }
@@ -30,7 +31,7 @@ type Collector {
   socket: read net.Socket,
   tickets: Tickets,
   batch: Map<Ticket, Box<Waiting>> = Map(),
-  latest_sender: net.Peer? = none,
+  scrubber: Scrubber = Scrubber(),
   submitted: ProofOnly<List<Ticket>> = proof_only([]),
 }
   // No ticket's report is counted twice.
@@ -65,11 +66,12 @@ pub fn collect(socket: net.Socket) {
       }
     })
 
-    collector.overwrite_addresses()  // Saving may take seconds.
+    // Saving may take seconds, so scrub before it and after. Keep both calls in this function.
+    collector.scrubber.overwrite_addresses(socket)
 
     // A shutdown doesn't lose the reports that have arrived.
     tasks.uncanceled(save_timeout, () => collector.finish_batch())
-    collector.overwrite_addresses()
+    collector.scrubber.overwrite_addresses(socket)
   }
 }
 
@@ -89,37 +91,12 @@ fn random_u64() -> u64 {
 // Even a datagram that's too long is received, so that its sender takes the last one's place.
 fn receive(socket: net.Socket) -> Datagram? {
   var bytes = List<u8>()
-  :ok(_, sender) = Udp.receive(socket, edit bytes, impossible_size - 1) else return none
+  :ok(_, sender) = Udp.receive(socket, edit bytes, max_udp_size) else return none
   Datagram { sender, bytes }
 }
 
 // A phone that gets no reply asks again, so one that can't be sent needs no handling.
 fn Collector.reply(self, sender: net.Peer, text: Str) { _ = Udp.reply(@socket, sender, text) }
-
-// The runtime makes copies of an address that it doesn't wipe. This overwrites them, so that only
-// the latest sender's are left, and sends nothing. It depends on how a build lays out memory, which
-// the scripts test/memory*.py check.
-//
-// `Udp.reply` leaves some in a fixed place, which only another reply overwrites. It leaves others
-// just beyond its caller's variables, so `zeros` covers those. This function's own are beyond that,
-// so call it only from `collect`, to keep them in one place.
-fn Collector.overwrite_addresses(self) {
-  zeros = [zero_thread_stack(u16.wrap(@batch.size)); 2_048]
-  latest = @latest_sender else return
-
-  // With no sizes this is refused, but it keeps the compiler from leaving out `zeros`.
-  _ = Udp.reply_all(@socket, latest, zeros, sizes: [])
-  _ = Udp.reply(@socket, latest, unsendable)
-}
-
-// The runtime saves registers on the thread's stack when it interrupts a task, and only a function
-// that never waits has its variables there. This returns 0. So that the compiler can't leave it
-// out, pass a number that isn't a constant, and use the result.
-fn zero_thread_stack(any_number: u16) -> u8 {
-  var room = [u8(0); 65_536]
-  room[any_number] = 1
-  room[any_number +% 1]
-}
 
 fn Collector.tell(self, sender: net.Peer, ticket: Ticket, verdict: Verdict) {
   // A phone is only ever told what's on record for its ticket.
@@ -138,7 +115,7 @@ fn Collector.handle_next(edit self, begins_batch: Bool) -> Bool {
   claim Log.line.calls.size == if @tickets.has_cut_short(old @tickets) { 1 } else { 0 }
 
   datagram = receive(@socket) else return false
-  @latest_sender = datagram.sender
+  @scrubber.note_sender(datagram.sender)
 
   // This comes between batches, so that no ticket expires while its report is waiting.
   if begins_batch and @tickets.advance(Clock.monotonic()) { warn_of_flood() }
