@@ -14,27 +14,32 @@ import ./usage_table
 // Why a command wasn't carried out, in words for the ranger.
 pub data Refusal { message: Text }
 
+// What a ranger can change in the store.
+pub type Edit =
+  | publish(version: Version, questions: Questions)
+  | begin(Name)
+  | hide(Question)
+  | show(Question)
+
 // A command that names no season reads all of them together.
 pub type Command =
-  | publish(version: Version, questions: Questions)
+  | save(Edit)
   | versions
-  | begin(Name)
   | seasons
   | tallies(version: Version, season: Name?)
   | usage(kind: Kind, season: Name?)
   | compare(kind: Kind, before: Name, after: Name)
-  | hide(Question)
-  | show(Question)
   | hidden
 
 // Returns none if the first word doesn't name a command.
 pub fn parse(words: [Str]) -> Command? fails Refusal {
   match words {
-    ["publish", version, _, ..] => :publish(parse_version(version), parse_questions(words[2..]))
+    ["publish", version, _, ..] =>
+      :save(:publish(parse_version(version), parse_questions(words[2..])))
     ["publish", ..] => fail Refusal { message: "write publish VERSION QUESTION..." }
     ["versions"] => :versions
     ["versions", ..] => fail Refusal { message: "write versions by itself" }
-    ["begin", name] => :begin(parse_season(name))
+    ["begin", name] => :save(:begin(parse_season(name)))
     ["begin", ..] => fail Refusal { message: "write begin NAME" }
     ["seasons"] => :seasons
     ["seasons", ..] => fail Refusal { message: "write seasons by itself" }
@@ -46,9 +51,9 @@ pub fn parse(words: [Str]) -> Command? fails Refusal {
     ["compare", "trails", a, b] => :compare(:trail, parse_season(a), parse_season(b))
     ["compare", "pages", a, b] => :compare(:page, parse_season(a), parse_season(b))
     ["compare", ..] => fail Refusal { message: "write compare trails A B, or compare pages A B" }
-    ["hide", word] => :hide(parse_question(word))
+    ["hide", word] => :save(:hide(parse_question(word)))
     ["hide", ..] => fail Refusal { message: "write hide QUESTION" }
-    ["show", word] => :show(parse_question(word))
+    ["show", word] => :save(:show(parse_question(word)))
     ["show", ..] => fail Refusal { message: "write show QUESTION" }
     ["hidden"] => :hidden
     ["hidden", ..] => fail Refusal { message: "write hidden by itself" }
@@ -92,25 +97,17 @@ fn parse_questions(words: [Str]) -> Questions fails Refusal {
 // Returns the lines of the reply.
 pub fn run(command: Command) -> List<Text> fails Refusal {
   match command {
-    :publish(version, questions) => {
-      publish(version, questions)
+    :save(wanted) => {
+      save(wanted)
       []
     }
     :versions => database.state().versions.all().map(row => {
       "{row.key()} {row.value().questions.map(asked => asked.word()).join(" ")}"
     })
-    :begin(name) => {
-      begin(name)
-      []
-    }
     :seasons => work_out(saved => season_lines(saved))
     :usage(kind, season) => work_out(saved => usage_in(saved, kind, season))
     :compare(kind, a, b) => work_out(saved => comparison_in(saved, kind, a, b))
     :tallies(version, season) => tally_lines(find_tallies(database.state(), version, season))
-    :hide(asked) | :show(asked) => {
-      set_hidden(asked, is_hidden: command is :hide(_))
-      []
-    }
     // As words, pages sort before trails.
     :hidden => database.state().hidden.map(asked => asked.word()).sorted()
   }
@@ -218,39 +215,38 @@ fn tally_lines(tallies: Tallies) -> List<Text> {
   })
 }
 
-fn publish(version: Version, questions: Questions) fails Refusal {
-  database.change(rules.no_caller(), (state, _) => state.publish(version, questions)) catch e {
-    match e {
-      PublishRefusal(refusal) => fail Refusal { message: refusal.message }
+fn save(wanted: Edit) fails Refusal {
+  database.change(rules.no_caller(), (state, _) => apply(edit state, wanted)) catch e {
+    message: Text = match e {
+      PublishRefusal(refusal) => refusal.message
+      BeginRefusal(refusal) => refusal.message
+      HideRefusal(refusal) => refusal.message
       error.Error(failure) => {
-        Log.line("can't publish version {version}: {failure}")
-        fail Refusal { message: "it may not have been saved, so publish it again" }
+        (verb, action) = wanted.description()
+        Log.line("can't {action}: {failure}")
+        "it may not have been saved, so {verb} it again"
       }
     }
+
+    fail Refusal { message }
   }
 }
 
-fn begin(name: Name) fails Refusal {
-  database.change(rules.no_caller(), (state, _) => state.begin(name)) catch e {
-    match e {
-      BeginRefusal(refusal) => fail Refusal { message: refusal.message }
-      error.Error(failure) => {
-        Log.line("can't begin season {name}: {failure}")
-        fail Refusal { message: "it may not have been saved, so begin it again" }
-      }
-    }
+fn apply(edit state: State, wanted: Edit) {
+  match wanted {
+    :publish(version, questions) => state.publish(version, questions)
+    :begin(name) => state.begin(name)
+    :hide(asked) => state.set_hidden(asked, is_hidden: true)
+    :show(asked) => state.set_hidden(asked, is_hidden: false)
   }
 }
 
-fn set_hidden(asked: Question, is_hidden: Bool) fails Refusal {
-  database.change(rules.no_caller(), (state, _) => state.set_hidden(asked, is_hidden)) catch e {
-    match e {
-      HideRefusal(refusal) => fail Refusal { message: refusal.message }
-      error.Error(failure) => {
-        verb = if is_hidden { "hide" } else { "show" }
-        Log.line("can't {verb} {asked.word()}: {failure}")
-        fail Refusal { message: "it may not have been saved, so {verb} it again" }
-      }
-    }
+// Returns the command's first word, and what the log calls the whole change.
+fn Edit.description(self) -> (Text, LogLine) {
+  match self {
+    :publish(version, _) => ("publish", "publish version {version}")
+    :begin(name) => ("begin", "begin season {name}")
+    :hide(asked) => ("hide", "hide {asked.word()}")
+    :show(asked) => ("show", "show {asked.word()}")
   }
 }

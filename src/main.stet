@@ -19,16 +19,11 @@ import ./phones
 import ./rangers
 import ./state { database, erase_history, store_options }
 
-// Reports are counted only by the collector, and nothing changes the store but it, publishing,
-// beginning a season, and hiding or showing a question.
+// Reports are counted only by the collector, and nothing changes the store but it and a ranger's
+// `commands.Edit`.
 claim never uses state.State.count_all except [phones.collect]
 
-claim never uses saved_state.Database.change except [
-  phones.save,
-  commands.publish,
-  commands.begin,
-  commands.set_hidden,
-]
+claim never uses saved_state.Database.change except [phones.save, commands.save]
 
 // Commands come only from a ranger's connection, which has to sign in first.
 claim never uses commands.run except [rangers.handle_connection]
