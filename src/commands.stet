@@ -30,6 +30,9 @@ pub type Command =
   | usage(kind: Kind, season: Name?)
   | compare(kind: Kind, before: Name, after: Name)
   | hidden
+  | quit
+
+pub type Reply = lines(List<Text>) | hang_up
 
 // Returns none if the first word doesn't name a command.
 pub fn parse(words: [Str]) -> Command? fails Refusal {
@@ -57,8 +60,7 @@ pub fn parse(words: [Str]) -> Command? fails Refusal {
     ["show", ..] => fail Refusal { message: "write show QUESTION" }
     ["hidden"] => :hidden
     ["hidden", ..] => fail Refusal { message: "write hidden by itself" }
-
-    // By itself it closes the connection, and never gets here.
+    ["quit"] => :quit
     ["quit", ..] => fail Refusal { message: "write quit by itself" }
     else => none
   }
@@ -94,9 +96,8 @@ fn parse_questions(words: [Str]) -> Questions fails Refusal {
     else fail Refusal { message: "a version has at most {max_questions} questions, and none twice" }
 }
 
-// Returns the lines of the reply.
-pub fn run(command: Command) -> List<Text> fails Refusal {
-  match command {
+pub fn run(command: Command) -> Reply fails Refusal {
+  lines: List<Text> = match command {
     :save(wanted) => {
       save(wanted)
       []
@@ -110,7 +111,10 @@ pub fn run(command: Command) -> List<Text> fails Refusal {
     :tallies(version, season) => tally_lines(find_tallies(database.state(), version, season))
     // As words, pages sort before trails.
     :hidden => database.state().hidden.map(asked => asked.word()).sorted()
+    :quit => return :hang_up
   }
+
+  :lines(lines)
 }
 
 // With many questions, versions and seasons a reply takes a while, and phones shouldn't have to

@@ -28,11 +28,13 @@ pub fn handle_connection(edit connection: listener.Connection, tokens: config.To
     connection.mark_idle()
     line = connection.read_line(max_line_size).utf8_lossy()
     if line.is_blank() { continue }
-    if line.trim() == "quit" { return }
+    match respond(line) {
+      :send(text) => connection.send(text)
+      :hang_up => return
 
-    // The client may be speaking another protocol, so its later lines mustn't run as commands.
-    reply = respond(line) else return connection.send("error unknown command\n")
-    connection.send(reply)
+      // The client may be speaking another protocol, so its later lines mustn't run as commands.
+      :not_a_command => return connection.send("error unknown command\n")
+    }
   }
 }
 
@@ -58,12 +60,23 @@ fn sign_in(edit connection: listener.Connection, tokens: config.Tokens) -> Bool 
   outcome is :valid(_)
 }
 
-// Returns none if the line isn't a command.
-fn respond(line: Str) -> Text? {
-  lines = commands.run(try commands.parse(line.words().list())) catch refusal {
-    return "error {refusal.message}\n"
+type Response = send(Text) | hang_up | not_a_command
+
+fn respond(line: Str) -> Response {
+  reply = {
+    command = commands.parse(line.words().list()) else return :not_a_command
+    commands.run(command)
+  } catch refusal {
+    return :send("error {refusal.message}\n")
   }
 
+  match reply {
+    :lines(lines) => :send(ok_reply(lines))
+    :hang_up => :hang_up
+  }
+}
+
+fn ok_reply(lines: [Text]) -> Text {
   var reply = "ok {lines.size}\n"
   for text in lines { reply.add("{text}\n") }
   reply
