@@ -1,5 +1,6 @@
 import random
 import ./tally { Flip }
+import ./textbook { Group, evidence_from, plain_share }
 
 fn tallied(flip: Flip, reports: Size, yeses: Size) -> Evidence {
   var evidence = Evidence {}
@@ -49,34 +50,8 @@ test "the most reports that a tally can hold still give a change" {
     == Change { low: -501, points: -500, high: -499 }
 }
 
-data Counts { flip: Flip, yeses: u32, noes: u32 }
-
-// Returns the share, not cut off, and the total weight, by README.md's formulas in floats.
-fn plain_share(season: [Counts]) -> (F64, F64) {
-  var total_weight = 0.0, weighted_shares = 0.0
-  for counts in season {
-    p = F64(counts.flip) / 100.0
-    n = F64(counts.yeses) + F64(counts.noes)
-    if n == 0.0 { continue }
-    weight = n * (1.0 - 2.0 * p).powi(2)
-    total_weight += weight
-    weighted_shares += weight * (F64(counts.yeses) / n - p) / (1.0 - 2.0 * p)
-  }
-
-  (weighted_shares / total_weight, total_weight)
-}
-
-fn evidence_from(season: [Counts]) -> Evidence {
-  var evidence = Evidence {}
-  for counts in season {
-    evidence.add_tally(counts.flip, Int(counts.yeses) + counts.noes, counts.yeses)
-  }
-
-  evidence
-}
-
 // Rounding the logarithm moves a value by far less than `slack`, in tenths of a point.
-test "a change is the textbook's, rounded" (a: List<Counts>, b: List<Counts>, others: u8) {
+test "a change is the textbook's, rounded" (a: List<Group>, b: List<Group>, others: u8) {
   (share_a, weight_a) = plain_share(a)
   (share_b, weight_b) = plain_share(b)
   found = between(evidence_from(a), evidence_from(b), Int(others) + 1) else {

@@ -1,5 +1,6 @@
 import random
 import ./questionnaire { Questions }
+import ./textbook { Group, evidence_from, plain_share }
 
 const rim = Question { kind: :trail, name: "rim" }
 const falls = Question { kind: :trail, name: "falls" }
@@ -97,42 +98,16 @@ test "the caution keeps a list's risk just within 1 in 20, at every length that 
   }
 }
 
-data Group { flip: Flip, yeses: u32, noes: u32 }
-
-// Returns the share and its margin in tenths of a percent, by the textbook's formulas in floats.
-fn plain_estimate(groups: [Group], list_size: Size) -> (F64, F64) {
-  var total_weight = 0.0, weighted_shares = 0.0
-  for group in groups {
-    p = F64(group.flip) / 100.0
-    n = F64(group.yeses) + F64(group.noes)
-    if n == 0.0 { continue }
-    share = (F64(group.yeses) / n - p) / (1.0 - 2.0 * p)
-    weight = n * (1.0 - 2.0 * p).powi(2)
-    total_weight += weight
-    weighted_shares += weight * share
-  }
-
-  margin = ((2.0 * F64(list_size) / 0.05).ln() / (2.0 * total_weight)).sqrt()
-  ((weighted_shares / total_weight).clamp(0.0, 1.0) * 1_000.0, margin * 1_000.0)
-}
-
-fn estimate_for(groups: [Group], list_size: Size) -> Estimate? {
-  var evidence = Evidence {}
-  for group in groups {
-    evidence.add_tally(group.flip, Int(group.yeses) + group.noes, group.yeses)
-  }
-
-  evidence.estimate(list_size)
-}
-
 // Rounding the logarithm moves a value by far less than `slack`, in tenths of a percent.
 test "an estimate is the textbook's, rounded" (groups: List<Group>, others: u8) {
-  found = estimate_for(groups, Int(others) + 1) else {
+  found = evidence_from(groups).estimate(Int(others) + 1) else {
     expect groups.all(group => group.yeses == 0 and group.noes == 0)
     return
   }
 
-  (share, margin) = plain_estimate(groups, Int(others) + 1)
+  (uncut, weight) = plain_share(groups)
+  share = uncut.clamp(0.0, 1.0) * 1_000.0
+  margin = ((2.0 * (F64(others) + 1.0) / 0.05).ln() / (2.0 * weight)).sqrt() * 1_000.0
   slack = 0.01
   expect (F64(found.share) - share).abs() <= 0.5 + slack
   expect -slack <= max(share - margin, 0.0) - F64(found.low) <= 1.0 + slack
@@ -144,8 +119,9 @@ fn longer_side(found: Estimate) -> Int { max(found.share - found.low, found.high
 
 // A side that isn't cut off is rounded by less than 0.15%, so it can seem to grow by 0.1%.
 test "further reports never widen a range" (groups: List<Group>, further: Group, others: u8) {
-  before = estimate_for(groups, Int(others) + 1) else return
-  after = estimate_for(groups + [further], Int(others) + 1) else panic("there are reports")
+  before = evidence_from(groups).estimate(Int(others) + 1) else return
+  after =
+    evidence_from(groups + [further]).estimate(Int(others) + 1) else panic("there are reports")
   if before.low > 0 or before.high < 1_000 { expect longer_side(after) <= longer_side(before) + 1 }
 }
 
@@ -157,8 +133,8 @@ test "reports move a share no further than they have a say" (
   further: Group,
 ) {
   bold = Group { flip: 10, yeses, noes }
-  before = estimate_for([bold], 1) else return
-  after = estimate_for([bold, further], 1) else panic("there are reports")
+  before = evidence_from([bold]).estimate(1) else return
+  after = evidence_from([bold, further]).estimate(1) else panic("there are reports")
   say = F64(after.reports - before.reports) * (1.0 - F64(further.flip) / 50.0)
   expect F64((after.share - before.share).abs())
     <= 1_000.0 * say / (0.64 * F64(before.reports)) + 1.0
