@@ -1,9 +1,9 @@
 // Compares two seasons' trails or pages, each with itself.
 import ./change { Call, Change }
 import ./estimate { Share, gather, own_reports, own_share }
+import ./listing { is_asked, is_listed, names_listed }
 import ./question { Kind, Name, Question }
 import ./questionnaire { Questionnaire }
-import ./ranking { is_asked, is_listed, names_listed }
 
 // A share is none if its season has no reports about the question, and then so is the change.
 pub data Row { name: Name, before: Share?, after: Share?, change: Change?, call: Call }

@@ -2,8 +2,8 @@
 import unicode
 import ./change { Points }
 import ./comparison { Row }
+import ./estimate { percent }
 import ./question { Kind }
-import ./usage_table { percent }
 
 // Returns a line of headings, and then a line for each trail or page.
 pub fn lines(kind: Kind, compared: [Row]) -> List<Text> {

@@ -18,6 +18,10 @@ const risk = 0.05
 // A share of visitors, in tenths of a percent.
 pub type Share = Int where 0 <= it <= 1_000
 
+pub fn percent(share: Share) -> Text { "{share / 10}.{share % 10}%" }
+
+expect percent(0) == "0.0%" and percent(305) == "30.5%" and percent(1_000) == "100.0%"
+
 pub data Estimate { low: Share, share: Share, high: Share, reports: Int } where low <= share <= high
 
 // What the tallies say about one question. `weight` is that of all its reports, and `users` is the

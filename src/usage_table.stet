@@ -1,6 +1,6 @@
 // Lays a ranking out for a ranger to read.
 import unicode
-import ./estimate { Share }
+import ./estimate { percent }
 import ./question { Kind }
 import ./ranking { Ranking }
 
@@ -27,10 +27,6 @@ pub fn lines(kind: Kind, ranked: Ranking) -> List<Text> {
   formatted = unicode.format_table(rows, [:right, :left, :right, :right, :right, :right, :left])
   formatted.lines().map(line => Text(line))
 }
-
-pub fn percent(share: Share) -> Text { "{share / 10}.{share % 10}%" }
-
-expect percent(0) == "0.0%" and percent(305) == "30.5%" and percent(1_000) == "100.0%"
 
 // Writes rising positions as places, which start from 1, with neighbors joined into runs.
 fn place_list(positions: [Int]) -> Text {

@@ -1,4 +1,4 @@
-import ./estimate { Estimate }
+import ./estimate { Estimate, Share }
 import ./question { Name }
 import ./ranking { Entry, Place }
 
