@@ -109,6 +109,7 @@ pub fn run(command: Command) -> Reply fails Refusal {
     :usage(kind, season) => work_out(saved => usage_in(saved, kind, season))
     :compare(kind, a, b) => work_out(saved => comparison_in(saved, kind, a, b))
     :tallies(version, season) => tally_lines(find_tallies(database.state(), version, season))
+
     // As words, pages sort before trails.
     :hidden => database.state().hidden.map(asked => asked.word()).sorted()
     :quit => return :hang_up

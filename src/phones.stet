@@ -202,7 +202,8 @@ fn Collector.finish_batch(edit self) {
   var batch = replace(edit @batch, Map())
   batch_tickets = batch.keys()
 
-  // This has nothing to rewrite unless the last erasing failed, or a version has been published.
+  // This has nothing to rewrite unless the last erasing failed, or a ranger has since published,
+  // begun a season, or hidden or shown a question.
   verdicts = if erase_history() {
     save(batch.map((_, waiting) => waiting.report))
   } else {

@@ -18,8 +18,8 @@ pub type Verdict =
   | counted
   | unsure       // It may or may not have been counted.
   | unsaved      // The store couldn't take it.
-  | unpublished  // Its version isn't known.
-  | mismatched   // Its version has a different number of questions.
+  | unpublished  // Its version isn't known, or has another number of questions and no reports yet.
+  | mismatched   // Its version has another number of questions, and has reports.
   | reliable     // Its answers weren't flipped often enough to be deniable.
   | invalid
 
