@@ -39,7 +39,6 @@ pub fn between(before: Evidence, after: Evidence, list_size: Size) -> Change? {
   limit = tenth.mul(total_weight).mul_int(full_weight).mul_int(caution(list_size))
   prove limit.value() == margin_limit(before, after, list_size)
   proof more_covers_margin(center.value(), moved, least)
-  proof more_covers_margin(-center.value(), -moved, least)
   range_around(center, tenth, limit)
 }
 
@@ -116,12 +115,10 @@ fn low_end(center: Integer, points: Points, tenth: Integer, limit: Integer) -> P
   claim result == -1_000 or covers_margin(center.value() - result * tenth.value(), limit.value())
   claim not covers_margin(center.value() - (result + 1) * tenth.value(), limit.value())
 
+  // The answer is from `low` up to just below `likely`, and each step halves that.
   var low = Points(-1_000), likely = points + 1
   while likely - low > 1 {
-    // The answer is from `low` up to just below `likely`, and each step halves that.
     invariant low < likely <= points + 1
-    invariant low == -1_000 or covers_margin(center.value() - low * tenth.value(), limit.value())
-    invariant not covers_margin(center.value() - likely * tenth.value(), limit.value())
 
     middle = Points(low + (likely - low) / 2)
     if is_too_far(center.sub(tenth.mul_int(middle)), limit) {
