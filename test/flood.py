@@ -1,26 +1,25 @@
 #!/usr/bin/env python3
 """Floods the built server with refused reports, and checks that each period that this ends early
 gets one line in the log, and that the flood leaves nothing in memory."""
-import itertools
 import pathlib
 import sys
 
 sys.dont_write_bytecode = True
-from harness import server, timed
+from harness import made_up_ticket, server, timed
 from visitors import Visitor, begin_survey, expect_forgotten, expect_tally, new_addresses, traces
 
 WARNING = "a flood of reports ended a ticket period early, so slow phones may be losing reports"
 BURST = 100  # This many fit in the sockets' buffers, so none is lost.
-NUMBERS = itertools.count()
 
 
 def flood(stranger, count):
     """Sends reports at flip 0, with made-up tickets of the period that's open as it begins."""
-    report = f"report {stranger.hello().ticket[:24]}%016x 1 0 {stranger.answers}".encode()
+    issued = stranger.hello().ticket
     with timed(f"{count:,} reports"):
         for _ in range(count // BURST):
             for _ in range(BURST):
-                stranger.socket.send(report % next(NUMBERS))
+                stranger.ticket = made_up_ticket(issued)
+                stranger.report(flip=0)
             for _ in range(BURST):
                 assert stranger.socket.recv(100).endswith(b" reliable\n")
 

@@ -51,14 +51,20 @@ def ask(command):
         return [replies.readline().rstrip("\n") for _ in range(int(head[3:]))]
 
 
+def made_up_ticket(issued):
+    """Returns an unused ticket of the same run and period as one that the server issued. Those are a
+    ticket's first 24 digits, and the server doesn't check that it issued the other 16."""
+    return f"{issued[:24]}{next(TICKET_NUMBERS):016x}"
+
+
 def send_together(reports):
     """Sends reports fast enough to fill a batch, repeats any that get no reply, and returns their
-    verdicts in order. The tickets differ only in their last 16 digits, as the server's own do."""
+    verdicts in order."""
     with socket.socket(socket.AF_INET, socket.SOCK_DGRAM) as sock:
         sock.connect(ADDRESS)
         sock.settimeout(2)
         issued = phone.exchange(sock, "hello".ljust(48), "ticket ")
-        tickets = [f"{issued[:24]}{next(TICKET_NUMBERS):016x}" for _ in reports]
+        tickets = [made_up_ticket(issued) for _ in reports]
         datagrams = [("report %s %d %d %s" % (t, *r)).encode() for t, r in zip(tickets, reports)]
         verdicts = {}
         deadline = time.monotonic() + 90

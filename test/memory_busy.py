@@ -3,8 +3,8 @@
 import sys
 
 sys.dont_write_bytecode = True
-from harness import ADDRESS, phone, send_together, server
-from visitors import RNG, Visitor, answer_forms, begin_survey, expect_forgotten_soon, new_addresses, traces
+from harness import ADDRESS, made_up_ticket, phone, send_together, server
+from visitors import PAUSE, RNG, Visitor, answer_forms, begin_survey, expect_forgotten, new_addresses, traces
 
 
 def check_full_batch():
@@ -14,7 +14,7 @@ def check_full_batch():
         begin_survey(500)
         assert send_together([(1, 25, answers) for answers in lists] * 1_200) == ["counted"] * 12_000
         unwanted = {f"the answers {answers[:30]}": answer_forms(answers) for answers in lists}
-        expect_forgotten_soon(process, unwanted, "a full batch")
+        expect_forgotten(process, unwanted, "a full batch")
 
 
 def check_busy_batches():
@@ -25,10 +25,10 @@ def check_busy_batches():
         for batch in range(30):
             for number in range(3_000):
                 visitor = visitors[number % 4]
-                visitor.ticket = f"{issued[:24]}{batch:08x}{number:08x}"
+                visitor.ticket = made_up_ticket(issued)
                 visitor.report()
             assert phone.send(ADDRESS, 1, 25, "y" * 40) == "counted"  # The rest have had theirs.
-            expect_forgotten_soon(process, traces(visitors), f"busy batch {batch}")
+            expect_forgotten(process, traces(visitors), f"busy batch {batch}", first_search=PAUSE)
 
 
 check_full_batch()

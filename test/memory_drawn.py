@@ -7,13 +7,14 @@ import sys
 import time
 
 sys.dont_write_bytecode = True
-from harness import ask, server
+from harness import ask, made_up_ticket, server
 from visitors import (
-    PAUSE, RNG, Visitor, begin_survey, expect_forgotten_soon, expect_tally, new_addresses, read_memory,
-    tally_forms, traces,
+    PAUSE, Visitor, begin_survey, expect_forgotten, expect_tally, new_addresses, read_memory, tally_forms,
+    traces,
 )
 
 RUNS = 60
+FROM_ANOTHER_RUN = "0" * 40
 
 # Each kind of report has its number of answers, version, flip and verdict.
 REPORTS = {
@@ -33,7 +34,7 @@ def send(kind, address, issued, earlier):
     """Sends one datagram, and returns its sender and the verdict that it has to get, if any."""
     questions, version, flip, verdict = REPORTS.get(kind, (40, 1, 25, None))
     visitor = Visitor(address, questions)
-    visitor.ticket = f"{'0' * 24 if kind == 'expired' else issued[:24]}{RNG.getrandbits(64):016x}"
+    visitor.ticket = made_up_ticket(FROM_ANOTHER_RUN if kind == "expired" else issued)
     if kind == "hello":
         visitor.hello()
     elif kind == "copy":  # It gets no reply if the first is still waiting.
@@ -73,7 +74,7 @@ def check_runs(seed):
             unwanted = traces(before + visitors, latest=visitors[-1])
             for size in range(tallied, len(counted)):
                 unwanted[f"the tally of {size} reports"] = tally_forms(counted[:size])
-            expect_forgotten_soon(process, unwanted, steps)
+            expect_forgotten(process, unwanted, steps, first_search=PAUSE)
             before = visitors
 
             # Only a copy may have been sent more than was expected.

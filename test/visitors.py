@@ -11,6 +11,7 @@ from harness import ADDRESS, ask, phone
 RNG = random.Random()
 PAGE = mmap.PAGESIZE
 PAUSE = 0.25  # A batch ends in this time.
+FORGET_WITHIN = 1  # README.md promises this many seconds.
 RUN = 30  # So many answers in a row don't turn up by chance.
 
 
@@ -130,18 +131,13 @@ def search(process, unwanted):
     return [name for name, forms in unwanted.items() if any(form in memory for form in forms)]
 
 
-def expect_forgotten(process, unwanted, what):
-    time.sleep(1)
-    found = search(process, unwanted)
-    assert not found, f"{what}: the memory still has {len(found)}, such as {found[0]}"
-
-
-def expect_forgotten_soon(process, unwanted, what):
-    """Like `expect_forgotten`, but waits no longer than it has to."""
-    deadline = time.monotonic() + 1
-    time.sleep(PAUSE)
+def expect_forgotten(process, unwanted, what, first_search=FORGET_WITHIN):
+    """Checks that none of `unwanted` is in the memory a second from now. A script that checks many times
+    can begin searching sooner, and then goes on as soon as a search finds nothing."""
+    deadline = time.monotonic() + FORGET_WITHIN
+    time.sleep(first_search)
     while True:
-        is_late = time.monotonic() > deadline
+        is_late = time.monotonic() >= deadline
         found = search(process, unwanted)
         if not found:
             return
