@@ -28,11 +28,6 @@ None.
     everything is shown again, every table is as if nothing had ever been hidden.
 
 ## Other rules
-- The least flip is 10%, whatever the number of questions. That hides one answer, and not a route: at
-  10%, a report tells two routes that differ in ten answers apart 999 times in 1,000.
-- Comparing two backups can show a report's randomized answers, with no sender.
-- Forged reports aren't kept out. Anyone who can reach the UDP port can make up any number of them,
-  and they count like any others.
 - Every copy of a report gets its ticket's first verdict, or `unsure` once the ticket has expired. Any ticket
   from before a restart is `unsure`, even if it was never used and the restart was clean, since losing a
   report is better than counting it twice.

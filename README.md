@@ -1,16 +1,27 @@
 # Deniable Trail Survey
-A server that estimates which park trails and guide pages are used, without getting a reliable answer
-from anyone. Each phone flips some of its yes-or-no answers at random, and sends them over UDP. The
-server keeps one tally for each questionnaire version and flip probability, corrects each for its
-noise, and shows rangers the estimates, their ranges, and which places are too close to call.
-They can also split the reports into seasons, see what changed from one to another, and hide a trail
-that has closed.
+This server tells a park's rangers which trails and guide pages are used, without learning anyone's route.
+The park's offline guide asks yes-or-no questions, such as whether a visitor walked the rim trail. The phone
+reverses some of the answers at random before it sends them, so no one answer can be relied on. The server
+adds them up, corrects for the noise, and shows rangers an estimate for each trail and page. Rangers can also
+compare one season with another, and hide a trail that has closed.
+
+These words are used throughout:
+- A **version** is a numbered list of questions, as one edition of the guide asks them.
+- A **flip** is the percent chance with which a phone reverses each answer, from 10 to 49. A higher flip
+  hides more about the visitor, and tells the park less.
+- A **report** is what a phone sends for one visit: its version, its flip and its randomized answers.
+- A **tally** is the running total of the reports that have the same version and flip. It has their number,
+  and the number of yeses to each question. The server saves tallies, and doesn't save reports.
 
 ## Try it
+You need Stet, Python 3 and bash. Run this from the project's folder. It starts a server with a throwaway data
+folder, and sends it reports from made-up visitors.
 ```sh
 stet build
 TOKEN=$(python3 -c 'import secrets; print(secrets.token_hex(16))')
-RANGER_TOKENS=ann:$TOKEN tmp/main --phones 127.0.0.1:7001 --rangers 127.0.0.1:7000 --data data &
+RANGER_TOKENS=ann:$TOKEN BACKUP_SENT=none \
+  tmp/main --phones 127.0.0.1:7001 --rangers 127.0.0.1:7000 --data "$(mktemp -d)" &
+SERVER=$!
 sleep 1
 
 # Any program that sends lines over TCP will do for a ranger. This one only needs bash.
@@ -22,80 +33,146 @@ ranger() (
 
 ranger publish 1 trail:rim trail:falls page:bears
 ranger publish 2 trail:rim trail:falls trail:cave page:bears
-demo/phone.py 127.0.0.1:7001 1 25 3000 70 30 50     # 3,000 visitors who flip 25% of their answers
-demo/phone.py 127.0.0.1:7001 2 10 1000 70 30 27 50  # 1,000 who flip 10%, and whose guide has the cave
+
+# After the address come a version, a flip, a number of visitors, and the percent who used each place.
+demo/phone.py 127.0.0.1:7001 1 25 3000 70 30 50
+demo/phone.py 127.0.0.1:7001 2 10 1000 70 30 27 50
 ranger usage trails
 
-ranger begin summer                                 # The season named first ends
-demo/phone.py 127.0.0.1:7001 1 10 3000 50 31 50     # Fewer walk the rim, and no guide has the cave
+ranger begin summer                              # The season named first ends
+demo/phone.py 127.0.0.1:7001 1 10 3000 50 31 50  # Fewer walk the rim, and no guide has the cave
 ranger compare trails first summer
-kill %1
+kill $SERVER
 ```
-The first table will be close to this:
+The server begins with a warning about `DATA_THERE`, and a line that says it has made an empty store. Both are
+expected with a new data folder, and [Running it for a park](#running-it-for-a-park) explains the warning. Each
+`ok` is the server accepting a login or a command.
+
+The answers are random, so the first table will only be close to this:
 ```
 place  trail  used by    low   high  reports  too close to call with
     1  rim      70.5%  66.3%  74.7%     4000  none
     2  falls    31.4%  27.2%  35.6%     4000  3
     3  cave     30.6%  24.5%  36.8%     1000  2
 ```
-- **used by** is the share of visitors who used it, among those whose guide asked. **reports** is how
-  many of those reported.
-- Each tally is corrected with its own flip probability p, and each of its reports weighs (1 - 2p)².
-  So one at flip 10 is worth 1,600 at flip 49. The share is the weighted mean, and its margin is
-  √(ln(2L / 0.05) / 2W), where L is the table's length and W is the reports' total weight.
-- That assumes that visitors who flip more go to the same places as the rest. If they don't, the share
-  leans towards those who flip less, and its range doesn't allow for that.
-- At least 19 times in 20, *every* range in a table holds its true share. The ranges are cautious
-  (Hoeffding's bound), so they hold for a handful of reports too, and they widen with the table's length.
-- Two places are too close to call when their ranges overlap.
-- The ranges assume honest phones, and that those who report are typical. They can't allow for a
-  trail whose walkers never find a signal, or for one version's visitors differing from another's.
+- **used by** is the share of visitors who used the trail, among those whose guide asked about it. **reports** is
+  how many of those reported.
+- **low** and **high** are the ends of the range that the true share is likely to be in. At least 19 times in 20,
+  *every* range in a table holds its true share.
+- Two places are **too close to call** when their ranges overlap, and the last column lists those by number. Here
+  the falls may not really be ahead of the cave.
 
-## Seasons
-One season is always open, and the first is named `first`. A data folder from before there were seasons
-has all its reports in that one. A report belongs to the season that's open when it's counted, so **a
-phone that finds a signal late is counted in the later season.** Versions belong to no season.
-
-The comparison above will be close to this:
+The second table compares the two seasons, and will be close to this:
 ```
 trail  before  after  change    low   high  call
 cave    30.6%      -       -      -      -  unknown
 falls   31.4%  31.0%    -0.4   -5.9   +5.1  too-close
 rim     70.5%  50.0%   -20.5  -26.0  -15.0  down
 ```
-- There's a row for each question in either season's table, by name. An ended season's table has only
-  the questions with reports in it, and the open season's has every published one. Hiding, below, takes
-  rows out.
-- **change** is the second season's share less the first's, in points. It's taken before they're rounded
-  or cut off at 0 and 100%, so it can differ from **after** less **before**. It's kept within 100 points.
-- Its margin is √(ln(2L / 0.05) × (1/Wa + 1/Wb) / 2), where L is the number of rows, and Wa and Wb are the
-  question's weights in the two seasons. **low** and **high** are rounded outwards.
+- **change** is the second season's share less the first's, in percentage points. **low** and **high** are the ends
+  of its range.
 - The **call** is `up` if **low** is above zero, `down` if **high** is below it, and otherwise `too-close`.
   It's `unknown` if either season has no reports about the question.
-- `compare` leans as a share does, towards those who flip less. So if visitors choose their own flip, it can
-  call a change that didn't happen. **Have the guide set the flip.**
 
-Every batch of reports rewrites the whole store, so verdicts slow down as seasons add to it. With 120
-seasons, each with three versions of 100 questions at five flips, a verdict takes about 0.2 s and a table
-up to 0.4 s. A season that uses every version, question and flip there's room for adds 4 MB on disk and
-35 MB of memory. With 40 of those, a verdict or a table takes 1 to 4 s.
+## Before you rely on it
+- **Have the guide set the flip.** The estimates assume that visitors who flip more go to the same places as the
+  rest. If they don't, a share leans towards those who flip less, and its range doesn't allow for that. So if
+  visitors choose their own flip, `compare` can call a change that didn't happen.
+- **The ranges assume that those who report are typical.** They can't allow for a trail whose walkers never find
+  a signal, or for one version's visitors differing from another's.
+- **They also assume honest phones.** Anyone who can reach the phones' port can make up any number of reports,
+  and those count like any others.
+- **Flipping hides one answer, and not a whole route.** At flip 10, a report tells two routes that differ in ten
+  answers apart 999 times in 1,000, and reports travel unencrypted. So a long list of questions calls for a
+  higher flip.
+- **Tallies can show one report's randomized answers,** though not who sent it. A tally of one report is just
+  those answers, and an ended season keeps such a tally for good. A ranger who reads `tallies` before and after
+  a report can subtract to find them, as can anyone who compares two backups.
+
+## Running it for a park
+Start the server as the example does, with these settings.
+
+| Setting | What it's for |
+|-|-|
+| `--phones HOST:PORT` | Phones send their reports here, by UDP. It has to be the exact address that they send to, which is a full IP address or `localhost` |
+| `--rangers HOST:PORT` | Rangers connect here, by TCP. **The connection isn't encrypted,** so keep this port on a private network |
+| `--data FOLDER` | This folder holds the tallies, and is `data` by default |
+| `RANGER_TOKENS` | This variable has a `name:token` pair for each ranger, separated by commas |
+| `DATA_THERE` | Leave this variable unset for the first start, which warns that there's no data yet. After that set it to `1`, so that the server refuses to start if its data is missing, and doesn't begin again with none |
+| `BACKUP_SENT` | Until this variable is set, each start warns that no backup is known. Set it to `none` if you need none. Otherwise set it to the folder where Stet's backup tool, which `stet deploy backup` writes, leaves its receipts |
+
+If `--phones` stood for every address, as `0.0.0.0`, `::` or an empty host does, Stet's runtime would keep recent
+senders' addresses in memory. So the server refuses to start with one of those, and exits with status 2.
+
+### What stays on the disk
+The server counts reports in batches, and saves the tallies in its data folder, which is called the store. Once a
+report is confirmed, the store has only the latest tallies. If the disk is failing, the ones from just before the
+last batch stay until it recovers. Freed disk blocks aren't wiped, so **encrypt the disk.**
+
+### What stays in memory
+A second after a phone's message has been answered or dropped, neither its answers nor its sender's address is in
+the server's memory, whatever the reply was, and whether or not more traffic comes. A plain `stet build` does
+this, as does a release. These do stay:
+- **The very latest sender's address** stays until the server reads the next message, and for up to 200 ms more.
+  It reads none while it's saving a batch.
+- **A tally of one report** is that visitor's randomized answers until it has a second, or for good if its
+  season ends first.
+- **The tallies that a ranger's command began with** stay until its reply has been sent or its connection
+  closes. Taking them from the latest ones gives the answers that were counted meanwhile.
+
+The server can't wipe the operating system's network buffers, or pages that have been swapped out, so **turn
+swap off or encrypt it.** To make Stet's runtime forget whom it last replied to, the server tries a reply that's
+too long to send, twice in each batch. A trace of its system calls shows those failing, and nothing is sent.
+
+### Checking the memory
+What's left in memory depends on how a build lays it out, and `stet test --scripts` tries only a development
+build. So check your own build with each new version of Stet or kind of machine. Run this from the project's
+folder, on Linux. It takes about two minutes, and starts servers of its own on port 7100.
+```sh
+stet build
+PROJECT=$PWD
+for script in test/memory*.py test/flood.py; do
+  if output=$(cd "$(mktemp -d)" && PROGRAM=$PROJECT/tmp/main PORT=7100 "$PROJECT/$script" 2>&1)
+  then echo "$script passed"
+  else echo "$script FAILED: $output"
+  fi
+done
+```
+All five scripts should pass. test/memory_faults.py needs `strace`, and the right to trace a process, and it says
+so if either is missing.
+
+### Size and speed
+There's room for 200 versions, 500 questions in each, 2,000 different questions in all (hidden or not), and 120
+seasons. Up to 2,000 questions can be hidden.
+
+Every batch of reports rewrites the whole store, so phones wait longer as seasons add to it. With 120 seasons,
+each with three versions of 100 questions at five flips, a phone waits about 0.2 s and a table takes up to 0.4 s.
+A season that uses every version, question and flip there's room for adds 4 MB on disk and 35 MB of memory. With
+40 of those, a phone's reply or a table takes 1 to 4 s, and comparing two of them can take 4 to 10 s.
+
+## Seasons
+One season is always open, and the first is named `first`. A data folder from before there were seasons
+has all its reports in that one. A report belongs to the season that's open when it's counted, so **a
+phone that finds a signal late is counted in the later season.** Versions belong to no season.
+
+An ended season's table has only the questions with reports in it, and the open season's has every published one.
+A comparison has a row for each question in either season's table, in order of name.
 
 ## Hiding a closed trail
-After `hide trail:mill`, the mill has no row in `usage` or `compare`. The places, the too-close column and
-L come from the rows that are left, so their ranges get a little narrower. It stays hidden, whatever is
-published, until `show trail:mill`.
+After `hide trail:mill`, the mill has no row in `usage` or `compare`. The places and the too-close column come
+from the rows that are left, whose ranges get a little narrower. It stays hidden, whatever is published,
+until `show trail:mill`.
 - **An ended season's tables never change, so they keep every row.** That's `usage` for an ended season,
   and `compare` for two ended ones. A comparison with the open season leaves hidden questions out.
 - Phones notice nothing. Their answers about a hidden question are still counted, and `versions` and
   `tallies` still give it.
 
 ## The rangers' protocol (TCP)
-Each command is a line. The reply is `ok N` and then N lines, or `error` and the reason. The connection
-isn't encrypted, so keep this port on a private network.
+Each command is a line. The reply is `ok N` and then N lines, or `error` and the reason.
 
 | Command | What it does |
 |-|-|
-| `login TOKEN` | Comes first. `RANGER_TOKENS` has `name:token` pairs, separated by commas |
+| `login TOKEN` | Comes first, with a token from `RANGER_TOKENS` |
 | `publish VERSION QUESTION...` | Sets a version's questions, in the order that phones answer them. Each is `trail:NAME` or `page:NAME`, and is the same question in every version that has it. They can be corrected until the version's first report |
 | `versions` | Lists each version and its questions |
 | `begin NAME` | Ends the open season and opens a new one. If the open one has no reports it's just renamed, and if it's already named NAME nothing changes. It's refused if the open one has 1 to 99 reports, or NAME has ended. **Check the spelling,** since a season's first report fixes its name for good |
@@ -110,16 +187,14 @@ isn't encrypted, so keep this port on a private network.
 **Check `versions` before a guide goes out.** A version's first report fixes its questions for good, even
 if they're wrong, and phones whose guide has another number of questions then forget their reports.
 
-A version is a number from 0 to 4294967295, and a name is 1 to 64 of `a-z`, `0-9` and `-`. There's room
-for 200 versions, 500 questions in each, 2,000 different questions in all (hidden or not), and 120
-seasons. Up to 2,000 questions can be hidden.
+A version is a number from 0 to 4294967295, and a name is 1 to 64 of `a-z`, `0-9` and `-`.
+
+A `publish`, `begin`, `hide` or `show` can fail to be saved. The ranger is then told to repeat it, and unlike a
+refusal, it may have taken effect.
 
 ## The phones' protocol (UDP)
-demo/phone.py is a working client. Each message is one datagram of text, of up to 1,200 bytes.
-
-`--phones` needs the exact address that phones send to, which is a full IP address or `localhost`. On
-every address, such as `0.0.0.0`, `::` or an empty host, Stet's runtime would keep recent senders'
-addresses in memory. So the server refuses to start with one, and exits with status 2.
+demo/phone.py is a working client. Each message is one datagram of text, of up to 1,200 bytes. A report is
+sent with a **ticket,** which keeps its copies from being counted twice, and the reply to it is its **verdict.**
 
 1. Flip each answer independently, with a chance of FLIP percent, which is a whole number from 10 to
    49. Do this once for a visit, and keep only the result.
@@ -138,8 +213,7 @@ addresses in memory. So the server refuses to start with one, and exits with sta
 | `mismatched` | It has the wrong number of answers for a version that has reports | Forgets it |
 | `reliable`, `invalid` | It has a FLIP under 10, or another fault | Forgets it |
 
-Anything else gets no reply. Flipping makes each answer deniable, but many answers together still say
-something about a route, and they travel unencrypted. So a long questionnaire calls for a higher FLIP.
+Anything else gets no reply, and no reply is longer than its request.
 
 Tickets are issued in periods of five minutes. A million reports end a period early, even if they're all
 refused, and a phone whose unused ticket expires is told `unsure`. Each time, the log gets this line:
@@ -147,138 +221,56 @@ refused, and a phone whose unused ticket expires is told `unsure`. Each time, th
 a flood of reports ended a ticket period early, so slow phones may be losing reports
 ```
 
-## What stays in memory
-A second after a datagram has been answered or dropped, neither its answers nor its sender's address is in
-the server's memory, whatever its verdict, and whether or not more traffic comes. A plain `stet build` does
-this, as does a release. These do stay:
-- **The very latest sender's address,** until the server reads the next datagram, and for up to 200 ms more.
-  It reads none while it's saving a batch.
-- **A tally of one report,** which is that visitor's randomized answers, until it has a second. An ended
-  season keeps one for good.
-- **The tallies that a ranger's command began with,** until its reply has been sent or its connection
-  closes. Taking them from the latest ones gives the answers that were counted meanwhile, as reading
-  `tallies` twice does.
-
-The server can't wipe the operating system's network buffers, or pages that have been swapped out, so turn
-swap off or encrypt it. To make Stet's runtime forget whom it last replied to, the server tries a reply that's
-too long to send, twice in each batch. A trace of its system calls shows those failing, and nothing is sent.
-
 ## What's proved
-These hold for every input, unless the code panics first. They take the store's word that a change is
-saved whole or not at all, and the libraries' word for what they do. They don't cover these:
-- **Nothing is proved about what's left in memory, or about the bytes in the store's files.** Both are
-  only tested.
-- Reading a datagram or a command, passing it to the right code, and writing the reply as text are only
-  tested. The proofs end at the verdict, the stored rows or a table's numbers.
-- A `publish`, `begin`, `hide` or `show` that the rules below allow can still fail to be saved. The ranger
-  is then told to repeat it, and unlike a refusal, it may have taken effect.
+Stet's prover has checked these for every input. It trusts Stet's libraries, as when the store says that a change
+is saved whole or not at all, and it says nothing of work that stops at an internal error.
+- **Counting is exact.** A batch of reports adds just their answers to the tallies for their own versions and
+  flips. A running server gives each ticket's report to the store at most once, and says `counted` only after the
+  store has confirmed it.
+- **Only totals are saved.** The code that saves a batch isn't given a phone's address or ticket, and no tally has
+  a flip under 10. If two visitors in a tally traded their answers to a question, it would be just the same.
+- **What's counted stays.** No change lowers a count, alters the questions of a version that has reports, or alters
+  an ended season. The open season has just what the ended ones don't.
+- **The numbers follow the formulas below.** Each tally is corrected with its own flip, and a version that doesn't
+  ask a question has no effect on its share.
+- **Close results aren't called.** Two places are too close to call exactly when their ranges overlap. Use is called
+  up or down only when its whole range is on that side of zero.
+- **Hiding loses nothing.** It changes no tally, no other question's share, and none of an ended season's numbers.
+- **Commands need a login.** None runs until the connection's token has been accepted.
 
-**Counting**
-- A batch adds exactly its reports' answers to the tallies for their own versions and flip
-  probabilities, and changes no other. A report is counted just when its version is published and has
-  that many questions.
-- A report with the wrong number of answers is `mismatched` if its version had reports before the batch,
-  and `unpublished` if it still has none after it. It's never `mismatched` while a correction could make
-  it fit.
-- A report joins a batch just when its ticket is good and no copy of it is waiting. No ticket's report
-  goes to the store twice. A used ticket never becomes usable again.
-- Each ticket in a batch gets its own report's verdict, which is addressed to the phone that sent it.
-  `counted` is only said once the store has confirmed it, and `unsaved` only if the batch wasn't given
-  to the store, or the store says that nothing was saved.
-- A new ticket is good, unless its random number is already used. Tickets are issued in periods, and a
-  ticket lasts through the period after its own. That's at least five minutes, unless a flood of reports
-  cuts it short. That a flood means a million reports isn't proved.
-- Each period that ends before its five minutes writes one line to the log, and no other period writes
-  any. The line's words are only tested.
-- A ticket from another run of the server is never usable. Runs are told apart by 64 random bits.
-
-**What's stored**
-- No change to the store lowers a count, or alters the questions of a version that has reports. The
-  server also checks this on every change, and saves nothing if it fails.
-- A list of questions is published just when it repeats what the version has, or else the version has
-  no reports and there's room. A refusal changes nothing, and no other version is ever affected.
-- No tally can have a flip probability under 10%.
-- If two visitors in one tally trade their answers to a question, the stored tally is just the same.
-  A tally with one report is still that visitor's randomized answers.
-- The code that handles phones can write to the store only through two functions, and neither takes an
-  address or a ticket. It writes to the log only in functions that aren't given a report either.
-- The server listens for phones only on `localhost` or an exact address, and `--phones` accepts any of
-  those. That the runtime then keeps no list of senders is its own word.
-- After saving a batch, the server asks for earlier tallies to be erased before it confirms a report.
-  It saves no other batch until the store says that they have been.
-
-**What rangers read**
-- A question's share is the mean of its tallies, each corrected and weighted with its own flip
-  probability. It's brought within 0 to 100%, to the nearest 0.1%. That correction turns the expected
-  number of yeses back into the true count.
-- Each end of the range is the first 0.1% that Hoeffding's formula rules out for the reports' total
-  weight, or else 0 or 100%. The logarithm in that formula is only tested.
-- A further report never increases a question's margin, before that's rounded or cut off at 0 and 100%.
-- A version that doesn't ask a question adds nothing to its share, its range or its number of reports.
-- A ranking has each trail or page once, apart from those that hiding leaves out, with its own estimate
-  from every stored version (unless a season is named), and with the highest share first. One is
-  unranked just when it has no reports.
-- Two places are too close to call exactly when their ranges overlap. So if the true shares are in
-  their ranges, every other call is right. Joining places into runs, such as 2-5, loses and adds none.
-- A command runs only on a connection whose token the library has accepted.
-
-**Seasons**
-- The open season and the ended ones add up to each count of each version. Counting a report changes no
-  ended season, and one that ends keeps just what it had, so the next begins with nothing. That the ended
-  seasons never have more than the whole is checked whenever the open one is read.
-- No change to the store alters an ended season, or ends one with fewer than 100 reports. The server also
-  checks both on every change. After publishing, counting, hiding, showing or beginning a season, an
-  ended one gives the same tallies, and its tables are made from the same questions and counts.
-- `begin` is accepted just when it repeats the open season's name, or else the name hasn't ended and the
-  open season is empty, or has 100 reports and isn't the 120th. A refusal changes nothing. Adding up a
-  season's number of reports, here and above, is only tested.
-- A season's table is made from its own tallies, and a comparison from those of the two that were named.
-  It has each question of either table once, apart from those that hiding leaves out, with the shares
-  that those tables show.
-- A change, and each end of its range, follow the formula and the rounding above, with the same
-  only-tested logarithm. Use is called up or down just when its whole range is on that side of zero, and
-  then the unrounded shares differ by at least the margin.
-- A call is `unknown` just when a season has no reports about the question, and always if it didn't ask.
-
-**Hiding**
-- Hiding or showing a question changes nothing that's stored but whether that one is hidden, and a report
-  is counted the same whatever is hidden. Publishing, counting and beginning a season hide and show nothing.
-- `hide` and `show` are refused only for a question that's neither hidden nor asked by any version, or for
-  hiding a 2,001st, and those are always refused. A refusal changes nothing, and nor does asking for what's
-  already so.
-- A table that's only of ended seasons keeps its hidden questions. Any other leaves out just those that are
-  hidden at the time, and its ranges allow for the number of rows that are left.
-- A question's share and its number of reports come from its own tallies alone, whatever else is hidden.
+`stet prove --list-claims` lists these in full, with the smaller rules that are proved too.
 
 ## What's only tested
-- That the ranges hold 19 times in 20, in simulated surveys. Hoeffding's bound itself isn't proved
-  here. Its logarithm is tested for every length of table, and estimates are compared with the
-  textbook's formulas.
-- The same of a change's range.
-- That seasons work as a whole: through crashes and a bad disk, with reports and rangers acting at once,
-  against a plain list of reports for each, and on a data folder from before there were seasons.
-- That an ended season's table has no question without reports, the order of seasons and of a
-  comparison's rows, and that a verdict and each table come within a second with the 120 seasons above.
-- That hiding works as a whole: through crashes and a bad disk, with rangers and a report acting at once,
-  on an older data folder, and with 2,000 hidden. Once all are shown again, the tables read just as on a
-  server that never hid any. The list that `hidden` gives, and its order, are only tested too.
-- That further reports move a share no further than what they say is worth.
-- That the parts work together: every datagram that's received is handled, a command reaches the right
-  code, and a report counts at most once and a confirmed one is kept. That's tested through crashes,
-  power failures, a bad disk, a full batch and the end of a ticket's period, and against a plain list
-  of reports.
-- That the store's files have only the latest tallies once a report is confirmed. If the disk is
-  failing, the ones from just before the last batch stay until it recovers. Freed disk blocks aren't
-  wiped, so encrypt the disk.
-- That the built server's memory has no answers, no earlier tally and no address but the latest. It's
-  searched after random runs of every kind of datagram, large batches and a flood, and with a slow or failing
-  disk and a slow network. That depends on how a build lays out memory, and `stet test --scripts` tries only a
-  development build. So with each new version of Stet or kind of machine, try your own, from an empty folder:
-  `for script in $PROJECT/test/memory*.py; do PROGRAM=$PROJECT/tmp/main PORT=7100 $script; done`.
-- Reading and writing both protocols, which includes refusing a repeated question or a FLIP under 10
-  with the right words, and that no UDP reply is longer than its request.
-- That the table's text reads back as its ranking, and that ties go by name.
-- That a refused `--phones` exits with status 2 and the reason, before the data folder is touched.
-- That the wrong words after a command don't close the connection.
-- That a wrong token is refused, and that a flood of reports doesn't grow the list of used tickets
-  without limit.
+- **What's left in memory and in the files** is tested by searching a real server. None of that is proved.
+- **That the ranges hold 19 times in 20** is tested in simulated surveys. The logarithm in their formula is only
+  tested too.
+- **Reading and writing messages** is only tested. That includes passing each to the right code, refusing a wrong
+  token, and laying out the tables. The proofs end at a verdict, a stored tally or a table's numbers.
+- **Adding up a season's reports** is only tested, and the rule that it needs 100 to end relies on that.
+- **That the parts work together** is tested through crashes, power failures, bad disks, floods, and phones and
+  rangers acting at once. Those tests check that a confirmed report is kept, and that none counts twice.
+- **Speed, and opening older data folders,** are tested on the built server.
+
+## The formulas
+- Each tally is corrected with its own flip probability p, and each of its reports weighs (1 - 2p)². So one report
+  at flip 10 is worth 1,600 at flip 49. A share is the weighted mean of the corrected tallies, kept within 0 to 100%.
+- A share's margin is √(ln(2L / 0.05) / 2W), where L is the table's number of rows and W is the reports' total weight.
+  This is Hoeffding's bound. It's cautious, so it holds for a handful of reports too, and it widens as a table grows.
+- A change is taken before the two shares are rounded or cut off at 0 and 100%, so it can differ from **after** less
+  **before**. It's kept within 100 points.
+- A change's margin is √(ln(2L / 0.05) × (1/Wa + 1/Wb) / 2), where Wa and Wb are the question's weights in the two
+  seasons.
+- Shares and changes are rounded to the nearest tenth, and **low** and **high** are rounded outwards.
+
+## Working on the code
+NOTES.md has the rules that must always hold. Before a change lands, `stet prove --thorough` and
+`stet test --thorough --scripts` have to pass.
+
+| Where | What's there |
+|-|-|
+| src/phones.stet | It receives reports and saves them in batches. src/scrubber.stet then clears addresses from memory |
+| src/rangers.stet, src/commands.stet | They handle a ranger's connection and commands |
+| src/state.stet, src/state/ | They hold what's stored, with a file each for publishing, counting, seasons, hiding and erasing |
+| src/estimate.stet, src/change.stet | They work out the formulas above |
+| src/scenes/ | These tests run the whole server on a simulated network, disk and clock |
+| test/ | These scripts run the built server |

@@ -15,6 +15,8 @@ from visitors import Visitor, begin_survey, expect_forgotten, new_addresses, tal
 
 
 def skip(reason):
+    if "SKIP_FILE" not in os.environ:  # It was run by hand, so don't let it seem to have passed.
+        sys.exit(f"nothing was checked: {reason}")
     pathlib.Path(os.environ["SKIP_FILE"]).write_text(reason)
     sys.exit(0)
 
